@@ -1,0 +1,17 @@
+# Notes
+
+## Open questions
+SPEC.md leaves these open. Each has the answer that the package gives today.
+- **Is an arc a run of ticks, or a stretch of a continuous circle?** A run of ticks. So 350 through 10 holds 21 ticks, a single position is an arc of one tick, and no tick is in both a set and its complement.
+- **What is the fixed rule for equally wide gaps?** The covering arc that starts at the lowest tick wins. No rule for ties can turn with the positions, so rotating evenly spaced ones may pick another gap.
+- **What does an arc from a position until that same position mean?** It could be nothing or everything, so `until` returns none, and the caller says which.
+- **What if values from circles of different periods meet?** That's the caller's bug, and the call panics. Nothing is rescaled.
+
+## Rules that must always hold
+1. No answer is wrong because it crosses zero, or because the period or a turn is huge.
+2. A turn to a position lands on it, in the direction that I asked for, and no turn is shorter than the shortest.
+3. Interpolating never leaves the way that I chose, and clamping gives the nearest position on the arc.
+4. A set that's joined, intersected, complemented, rotated or widened holds exactly the positions that it should.
+5. Rotating two sets and then intersecting them equals intersecting and then rotating.
+6. The empty set and the full circle are never confused.
+7. A covering arc holds all my positions, no smaller arc does, and their order never changes it.
