@@ -63,6 +63,41 @@ pub fn Position.distance_to(self, other: Position) -> Int {
   min(@ticks_ahead(other), other.ticks_ahead(self))
 }
 
+// Returns the position that's `step` out of `steps` of the way to the target, to the nearest tick.
+// Halfway between two ticks it takes the forward one, whichever way it's going, so that the way
+// back visits the same ticks.
+pub fn Position.interpolate(
+  self,
+  target: Position,
+  direction: Direction,
+  step: Int,
+  steps: Int,
+) -> Position {
+  require @circle == target.circle, "the positions are on different circles"
+  require steps >= 1 and 0 <= step <= steps, "the fraction isn't between 0 and 1"
+
+  spec whole = Int(@turn_to(target, direction))
+  spec done = Int(@turn_to(result, direction))
+  claim result.circle == @circle
+  claim -steps < 2 * (done * steps - whole * step) <= steps
+
+  // It starts here and ends at the target, and never strays from the chosen way between them.
+  claim if step == 0 { result == self }
+  claim if step == steps { result == target }
+  claim min(0, whole) <= done <= max(0, whole)
+
+  @rotated(share_of(@turn_to(target, direction), step, steps))
+}
+
+// Returns `turn * step / steps`, rounded to the nearest tick, with a tie going forward.
+fn share_of(turn: Turn, step: Int, steps: Int) -> Turn {
+  require steps >= 1 and 0 <= step <= steps
+  claim -steps < 2 * (Int(result) * steps - Int(turn) * step) <= steps
+  claim min(0, Int(turn)) <= Int(result) <= max(0, Int(turn))
+
+  Turn(Int((i128(Int(turn)) * step + steps / 2).floor_div(steps)))
+}
+
 // Moves forward by less than a lap. It tests before it adds, since the plain sum could overflow.
 fn Position.advanced(self, ticks: Int) -> Position {
   require 0 <= ticks < @circle.period

@@ -4,3 +4,15 @@ import ./arcs { Position, Turn }
 pub proof fn no_turn_is_shorter_than_the_shortest(start: Position, turn: Turn) {
   claim Int(start.turn_to(start.rotated(turn), :shortest)).abs() <= max(Int(turn), -Int(turn))
 }
+
+pub proof fn the_way_back_visits_the_same_ticks(a: Position, b: Position, step: Int, steps: Int) {
+  require a.circle == b.circle, steps >= 1, 0 <= step <= steps
+  claim a.interpolate(b, :forward, step, steps) == b.interpolate(a, :backward, steps - step, steps)
+
+  there = Int(a.turn_to(a.interpolate(b, :forward, step, steps), :forward))
+  back = Int(b.turn_to(b.interpolate(a, :backward, steps - step, steps), :backward))
+  whole = Int(a.turn_to(b, :forward))
+  prove Int(b.turn_to(a, :backward)) == -whole
+  prove -steps < (there - back - whole) * steps < steps
+  prove there == back + whole
+}

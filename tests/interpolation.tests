@@ -1,0 +1,52 @@
+import arcs { Circle, Direction }
+import sim
+import tasks
+
+const compass = Circle(360)
+
+fn quarters(start: Int, target: Int, direction: Direction) -> List<Int> {
+  List.filled_by(5, step => {
+    compass.at(start).interpolate(compass.at(target), direction, step, 4).tick
+  })
+}
+
+test quarters {
+  350, 10, :forward  => [350, 355, 0, 5, 10]
+  350, 10, :backward => [350, 265, 180, 95, 10]
+  10, 350, :shortest => [10, 5, 0, 355, 350]
+  0, 180, :shortest  => [0, 45, 90, 135, 180]
+  7, 7, :backward    => [7, 7, 7, 7, 7]
+
+  // The middle step is halfway between two ticks.
+  359, 0, :forward   => [359, 359, 0, 0, 0]
+  0, 359, :backward  => [0, 0, 0, 359, 359]
+}
+
+test "the way back visits the same ticks" {
+  circle = Circle(each(1..=7))
+  for a in 0..circle.period {
+    for b in 0..circle.period {
+      for steps in 1..=6 {
+        for step in 0..=steps {
+          there = circle.at(a).interpolate(circle.at(b), :forward, step, steps)
+          expect there == circle.at(b).interpolate(circle.at(a), :backward, steps - step, steps)
+        }
+      }
+    }
+  }
+}
+
+test "the largest period and fraction stay exact" {
+  most = Int.max_value()
+  circle = Circle(most)
+  expect circle.at(0).interpolate(circle.at(-1), :forward, most - 1, most).tick == most - 2
+  expect circle.at(-1).interpolate(circle.at(0), :backward, most - 1, most).tick == 1
+}
+
+test "a fraction outside 0 to 1 is refused" {
+  sim.allow_panics(1)
+  (step, steps) = each((-1, 4), (5, 4), (0, 0))
+  expect tasks.isolated(
+    () => compass.at(0).interpolate(compass.at(9), :forward, step, steps)
+  ) fails _
+}
