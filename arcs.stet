@@ -8,4 +8,4 @@ pub module
 
 must only panic explicitly
 
-part positions
+part positions, one_arc
