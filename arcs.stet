@@ -8,4 +8,4 @@ pub module
 
 must only panic explicitly
 
-part positions, one_arc
+part positions, one_arc, covering

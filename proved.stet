@@ -1,5 +1,5 @@
 // Laws that relate several calls. This file is only here for its proofs, and users can't import it.
-import ./arcs { Position, Turn }
+import ./arcs { Arc, Position, Turn }
 
 pub proof fn no_turn_is_shorter_than_the_shortest(start: Position, turn: Turn) {
   claim Int(start.turn_to(start.rotated(turn), :shortest)).abs() <= max(Int(turn), -Int(turn))
@@ -15,4 +15,10 @@ pub proof fn the_way_back_visits_the_same_ticks(a: Position, b: Position, step: 
   prove Int(b.turn_to(a, :backward)) == -whole
   prove -steps < (there - back - whole) * steps < steps
   prove there == back + whole
+}
+
+pub proof fn order_and_repeats_never_change_a_covering_arc(a: [Position], b: [Position]) {
+  require every position in a { b.has(position) and position.circle == a[0].circle }
+  require every position in b { a.has(position) }
+  claim Arc.covering(a) == Arc.covering(b)
 }
