@@ -8,4 +8,6 @@ pub module
 
 must only panic explicitly
 
-part positions, one_arc, covering
+import ./spans { Span }
+
+part positions, one_arc, covering, sets

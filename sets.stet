@@ -1,0 +1,76 @@
+// Sets of arcs.
+part of arcs
+
+// Any set of a circle's positions, from none to all of them. Two sets on a circle are `==` if they
+// hold the same positions, however they were made.
+pub type ArcSet { pub readonly circle: Circle, spans: List<Span> }
+  claim spans.is_tidy(@spans) and spans.all_end_by(@spans, @circle.period)
+
+ArcSet is Equal
+
+// Whether the set holds this tick. It never holds one that's outside its circle.
+pub spec fn ArcSet.holds(self, tick: Int) -> Bool { spans.holds(@spans, tick) }
+
+pub fn ArcSet.empty(circle: Circle) -> ArcSet {
+  claim result.circle == circle and result.is_empty()
+
+  ArcSet { circle, spans: [] }
+}
+
+pub fn ArcSet.full(circle: Circle) -> ArcSet {
+  claim result.circle == circle and result.is_full()
+
+  ArcSet { circle, spans: [Span { start: 0, end: circle.period }] }
+}
+
+// Returns the positions that are on any of the arcs, which may overlap and be in any order.
+pub fn ArcSet.of(circle: Circle, arcs: [Arc]) -> ArcSet {
+  require every i in 0..arcs.size { arcs[i].first.circle == circle },
+    "an arc is on a different circle"
+  claim result.circle == circle
+
+  claim every tick in 0..circle.period {
+    result.holds(tick) == any arc in arcs { arc.holds(tick) }
+  }
+
+  var pieces = List<Span>()
+  for at, arc in arcs {
+    invariant every tick: Int {
+      spans.holds(pieces, tick)
+        == (0 <= tick < circle.period and any done in arcs[..at] { done.holds(tick) })
+    }
+
+    start = arc.first.tick
+    end = arc.last.tick + 1
+    if start < end {
+      pieces.push(Span { start, end })
+    } else {
+      pieces.push(Span { start, end: circle.period })
+      pieces.push(Span { start: 0, end })
+    }
+  }
+
+  ArcSet { circle, spans: spans.tidied(pieces) }
+}
+
+pub fn ArcSet.contains(self, position: Position) -> Bool {
+  require @circle == position.circle, "the position is on a different circle"
+  claim result == @holds(position.tick)
+
+  spans.contains(@spans, position.tick)
+}
+
+pub fn ArcSet.is_empty(self) -> Bool {
+  claim result == every tick in 0..@circle.period { not @holds(tick) }
+
+  prove if @spans.size > 0 { @holds(@spans[0].start) }
+  @spans.is_empty()
+}
+
+pub fn ArcSet.is_full(self) -> Bool {
+  claim result == every tick in 0..@circle.period { @holds(tick) }
+
+  prove if @spans.size > 0 { not @holds(@spans[0].end) }
+  prove @holds(0) == (@spans.size > 0 and @spans[0].start == 0)
+  @spans.first() == Span { start: 0, end: @circle.period }
+}

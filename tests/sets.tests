@@ -1,0 +1,40 @@
+import arcs { ArcSet, Circle }
+import sim
+import tasks
+
+const compass = Circle(360)
+
+// Makes a set of compass headings from the first and last of each arc.
+fn headings(ends: [(Int, Int)]) -> ArcSet {
+  ArcSet.of(compass, ends.map(((first, last)) => compass.at(first).through(compass.at(last))))
+}
+
+test "a set holds what's on any of its arcs" {
+  set = headings([(350, 10), (90, 90)])
+  expect set.contains(compass.at(each(350, 359, 0, 10, 90)))
+  expect not set.contains(compass.at(each(349, 11, 89, 91)))
+}
+
+test "sets with the same positions are equal" {
+  expect headings([(20, 30), (10, 19), (12, 14)]) == headings([(10, 30)])
+  expect headings([(0, 10), (350, 359)]) == headings([(350, 10)])
+  expect headings([(10, 18), (20, 30)]) != headings([(10, 30)])
+}
+
+test "the empty set and the full circle are never confused" {
+  circle = Circle(each(1, 2, 360, Int.max_value()))
+  empty = ArcSet.empty(circle)
+  full = ArcSet.full(circle)
+  expect empty != full
+  expect empty.is_empty() and not empty.is_full()
+  expect full.is_full() and not full.is_empty()
+  expect ArcSet.of(circle, []) == empty
+  expect ArcSet.of(circle, [circle.at(5).through(circle.at(4))]) == full
+}
+
+test "an arc or a position of a different circle is refused" {
+  sim.allow_panics(2)
+  hour = Circle(24).at(1)
+  expect tasks.isolated(() => ArcSet.of(compass, [hour.through(hour)])) fails _
+  expect tasks.isolated(() => ArcSet.full(compass).contains(hour)) fails _
+}
