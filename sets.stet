@@ -8,6 +8,14 @@ pub type ArcSet { pub readonly circle: Circle, spans: List<Span> }
 
 ArcSet is Equal
 
+ArcSet is Shown {
+  fn text(self) -> Text {
+    if @is_empty() { return "empty" }
+    if @is_full() { return "full circle" }
+    @arcs().map(arc => "{arc}").join(", ")
+  }
+}
+
 // Whether the set holds this tick. It never holds one that's outside its circle.
 pub spec fn ArcSet.holds(self, tick: Int) -> Bool { spans.holds(@spans, tick) }
 
@@ -73,4 +81,38 @@ pub fn ArcSet.is_full(self) -> Bool {
   prove if @spans.size > 0 { not @holds(@spans[0].end) }
   prove @holds(0) == (@spans.size > 0 and @spans[0].start == 0)
   @spans.first() == Span { start: 0, end: @circle.period }
+}
+
+// Returns how many ticks the set holds.
+pub fn ArcSet.size(self) -> Int {
+  claim 0 <= result <= @circle.period
+  claim (result == 0) == @is_empty() and (result == @circle.period) == @is_full()
+
+  var total = 0
+  for at, span in @spans {
+    invariant if at == 0 { total == 0 } else { 0 < total <= @spans[at - 1].end }
+    invariant if at == 1 { total == @spans[0].end - @spans[0].start }
+    invariant if at > 1 { total < @spans[at - 1].end }
+
+    total += span.end - span.start
+  }
+
+  total
+}
+
+// Returns the set as the fewest arcs, in the order of their first ticks. So a stretch that crosses
+// zero is a single arc, which comes last. The full circle is one arc that starts at 0.
+pub fn ArcSet.arcs(self) -> List<Arc> {
+  claim every arc in result { arc.first.circle == @circle }
+  claim every tick in 0..@circle.period {
+    @holds(tick) == any arc in result { arc.holds(tick) }
+  }
+
+  var arcs = @spans.map(span => @circle.at(span.start).through(@circle.at(span.end - 1)))
+  if arcs.size > 1 and arcs[arcs.size - 1].end() == arcs[0].first {
+    after_zero = arcs.remove(0)
+    arcs[arcs.size - 1] = arcs[arcs.size - 1].first.through(after_zero.last)
+  }
+
+  arcs
 }

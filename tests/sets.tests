@@ -32,6 +32,27 @@ test "the empty set and the full circle are never confused" {
   expect ArcSet.of(circle, [circle.at(5).through(circle.at(4))]) == full
 }
 
+fn listed(ends: [(Int, Int)]) -> Text { "{headings(ends)}" }
+
+test listed {
+  []                              => "empty"
+  [(180, 0), (1, 179)]            => "full circle"
+  [(180, 0), (2, 179)]            => "2 through 0"
+  [(200, 210), (0, 5)]            => "0 through 5, 200 through 210"
+  [(0, 10), (90, 90), (350, 359)] => "90 through 90, 350 through 10"
+}
+
+test "the full circle is one arc, and the empty set is none" {
+  expect headings([(5, 4)]).arcs() == [compass.at(0).through(compass.at(359))]
+  expect ArcSet.empty(compass).arcs().is_empty()
+}
+
+test "a set's size counts each tick once" {
+  expect headings([(350, 10), (5, 19), (90, 90)]).size() == 31
+  expect ArcSet.empty(compass).size() == 0
+  expect ArcSet.full(Circle(Int.max_value())).size() == Int.max_value()
+}
+
 test "an arc or a position of a different circle is refused" {
   sim.allow_panics(2)
   hour = Circle(24).at(1)
