@@ -116,3 +116,38 @@ pub fn ArcSet.arcs(self) -> List<Arc> {
 
   arcs
 }
+
+pub fn ArcSet.union(self, other: ArcSet) -> ArcSet {
+  require @circle == other.circle, "the sets are on different circles"
+  claim result.circle == @circle
+  claim every tick: Int { result.holds(tick) == (@holds(tick) or other.holds(tick)) }
+
+  ArcSet { circle: @circle, spans: spans.union(@spans, other.spans) }
+}
+
+pub fn ArcSet.intersection(self, other: ArcSet) -> ArcSet {
+  require @circle == other.circle, "the sets are on different circles"
+  claim result.circle == @circle
+  claim every tick: Int { result.holds(tick) == (@holds(tick) and other.holds(tick)) }
+
+  ArcSet { circle: @circle, spans: spans.intersection(@spans, other.spans) }
+}
+
+pub fn ArcSet.complement(self) -> ArcSet {
+  claim result.circle == @circle
+  claim every tick in 0..@circle.period { result.holds(tick) != @holds(tick) }
+  claim result.is_empty() == @is_full() and result.is_full() == @is_empty()
+
+  ArcSet { circle: @circle, spans: spans.gaps(@spans, @circle.period) }
+}
+
+// Returns the positions that are in this set and not in the other.
+pub fn ArcSet.difference(self, other: ArcSet) -> ArcSet {
+  require @circle == other.circle, "the sets are on different circles"
+  claim result.circle == @circle
+  claim every tick: Int {
+    result.holds(tick) == (@holds(tick) and not other.holds(tick))
+  }
+
+  @intersection(other.complement())
+}

@@ -53,9 +53,23 @@ test "a set's size counts each tick once" {
   expect ArcSet.full(Circle(Int.max_value())).size() == Int.max_value()
 }
 
-test "an arc or a position of a different circle is refused" {
-  sim.allow_panics(2)
+test "sets are joined, intersected and subtracted across zero" {
+  north = headings([(300, 60)])
+  south = headings([(50, 310)])
+  expect north.union(south).is_full()
+  expect north.intersection(south) == headings([(50, 60), (300, 310)])
+  expect north.difference(south) == headings([(311, 49)])
+  expect north.complement() == headings([(61, 299)])
+}
+
+test "values of a different circle are refused" {
+  sim.allow_panics(5)
   hour = Circle(24).at(1)
+  hours = ArcSet.empty(Circle(24))
+  full = ArcSet.full(compass)
   expect tasks.isolated(() => ArcSet.of(compass, [hour.through(hour)])) fails _
-  expect tasks.isolated(() => ArcSet.full(compass).contains(hour)) fails _
+  expect tasks.isolated(() => full.contains(hour)) fails _
+  expect tasks.isolated(() => full.union(hours)) fails _
+  expect tasks.isolated(() => full.intersection(hours)) fails _
+  expect tasks.isolated(() => full.difference(hours)) fails _
 }

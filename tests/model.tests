@@ -1,0 +1,57 @@
+// Compares every set on a small circle with a plain model, which has a Bool for each tick.
+import arcs { ArcSet, Circle }
+
+fn every_model(period: Int) -> List<List<Bool>> {
+  List.filled_by(1 << period, bits => List.filled_by(period, tick => (bits >> tick) % 2 == 1))
+}
+
+fn set_of(model: [Bool]) -> ArcSet {
+  circle = Circle(model.size)
+  held =
+    List.filled_by(model.size, tick => circle.at(tick)).filter(position => model[position.tick])
+  ArcSet.of(circle, held.map(position => position.through(position)))
+}
+
+// Checks all that a set can say about itself.
+fn expect_same(set: ArcSet, model: [Bool]) {
+  period = model.size
+  expect set == set_of(model)
+  expect every tick in 0..period { set.contains(set.circle.at(tick)) == model[tick] }
+  expect set.size() == model.count(held => held)
+  expect set.is_empty() == not model.has(true)
+  expect set.is_full() == not model.has(false)
+}
+
+test "a set's arcs are its longest runs of ticks, in order" {
+  period = each(1..=8)
+  for model in every_model(period) {
+    set = set_of(model)
+    expect_same(set, model)
+
+    var runs = List<(Int, Int)>()
+    if not model.has(false) { runs.push((0, period)) }
+    for first in 0..period {
+      if not model[first] or model[(first + period - 1) % period] { continue }
+      var size = 1
+      while model[(first + size) % period] { size += 1 }
+      runs.push((first, size))
+    }
+
+    expect set.arcs().map(arc => (arc.first.tick, arc.size())) == runs
+    expect ArcSet.of(set.circle, set.arcs()) == set
+  }
+}
+
+test "sets combine as their ticks do" {
+  period = each(1..=6)
+  for a in every_model(period) {
+    set = set_of(a)
+    expect_same(set.complement(), a.map(held => not held))
+    for b in every_model(period) {
+      other = set_of(b)
+      expect_same(set.union(other), List.filled_by(period, tick => a[tick] or b[tick]))
+      expect_same(set.intersection(other), List.filled_by(period, tick => a[tick] and b[tick]))
+      expect_same(set.difference(other), List.filled_by(period, tick => a[tick] and not b[tick]))
+    }
+  }
+}
