@@ -1,5 +1,5 @@
 // Laws that relate several calls. This file is only here for its proofs, and users can't import it.
-import ./arcs { Arc, Position, Turn }
+import ./arcs { Arc, ArcSet, Position, Turn }
 
 pub proof fn no_turn_is_shorter_than_the_shortest(start: Position, turn: Turn) {
   claim Int(start.turn_to(start.rotated(turn), :shortest)).abs() <= max(Int(turn), -Int(turn))
@@ -21,4 +21,23 @@ pub proof fn order_and_repeats_never_change_a_covering_arc(a: [Position], b: [Po
   require every position in a { b.has(position) and position.circle == a[0].circle }
   require every position in b { a.has(position) }
   claim Arc.covering(a) == Arc.covering(b)
+}
+
+pub proof fn a_set_rotates_with_its_positions(set: ArcSet, position: Position, turn: Turn) {
+  require set.circle == position.circle
+  claim set.rotated(turn).contains(position.rotated(turn)) == set.contains(position)
+}
+
+pub proof fn rotating_commutes_with_intersecting(a: ArcSet, b: ArcSet, turn: Turn) {
+  require a.circle == b.circle
+  claim a.rotated(turn).intersection(b.rotated(turn)) == a.intersection(b).rotated(turn)
+
+  arcs.sets_with_the_same_ticks_are_equal(
+    a.rotated(turn).intersection(b.rotated(turn)),
+    a.intersection(b).rotated(turn),
+  )
+}
+
+pub proof fn no_set_is_both_empty_and_full(set: ArcSet) {
+  claim not (set.is_empty() and set.is_full())
 }

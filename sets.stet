@@ -151,3 +151,21 @@ pub fn ArcSet.difference(self, other: ArcSet) -> ArcSet {
 
   @intersection(other.complement())
 }
+
+pub fn ArcSet.rotated(self, turn: Turn) -> ArcSet {
+  claim result.circle == @circle
+
+  claim every tick in 0..@circle.period {
+    result.holds(tick) == @holds((tick - Int(turn)).floor_mod(@circle.period))
+  }
+
+  step = Int(turn).floor_mod(@circle.period)
+  ArcSet { circle: @circle, spans: spans.rotated(@spans, step, @circle.period) }
+}
+
+pub proof fn sets_with_the_same_ticks_are_equal(a: ArcSet, b: ArcSet) {
+  require a.circle == b.circle, every tick in 0..a.circle.period { a.holds(tick) == b.holds(tick) }
+  claim a == b
+
+  spans.same_ticks_same_spans(a.spans, b.spans)
+}

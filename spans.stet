@@ -156,3 +156,71 @@ pub fn gaps(spans: [Span], limit: Int) -> List<Span> {
   if start < limit { append(edit found, Span { start, end: limit }) }
   found
 }
+
+// Moves every tick up by `step`. Those that reach `period` come around again from 0.
+pub fn rotated(spans: [Span], step: Int, period: Int) -> List<Span> {
+  require 0 <= step < period
+  proved require is_tidy(spans) and all_end_by(spans, period)
+  claim is_tidy(result)
+
+  claim every tick: Int {
+    holds(result, tick)
+      == (0 <= tick < period
+        and holds(spans, if tick < step { tick - step + period } else { tick - step }))
+  }
+
+  room = period - step
+  var moved = List<Span>()
+  append_moved(edit moved, spans, room, period, 0)
+  append_moved(edit moved, spans, 0, room, step)
+  moved
+}
+
+// Appends the part of a set that's from `low` up to just before `high`, moved so that `low` lands
+// on `place`.
+fn append_moved(edit moved: List<Span>, spans: [Span], low: Int, high: Int, place: Int) {
+  require 0 <= low <= high and 0 <= place <= Int.max_value() - (high - low)
+  proved require is_tidy(spans) and is_tidy(moved) and all_start_by(moved, place)
+  claim is_tidy(moved) and all_start_by(moved, place + high - low)
+
+  claim every tick: Int {
+    holds(moved, tick)
+      == (holds(old moved, tick)
+        or (0 <= tick - place < high - low and holds(spans, tick - place + low)))
+  }
+
+  for at, span in spans {
+    invariant is_tidy(moved) and all_start_by(moved, place + high - low)
+    invariant at == spans.size or all_start_by(moved, max(spans[at].start, low) - low + place)
+
+    invariant every tick: Int {
+      holds(moved, tick)
+        == (holds(old moved, tick)
+          or (0 <= tick - place < high - low and holds(spans[..at], tick - place + low)))
+    }
+
+    start = max(span.start, low)
+    end = min(span.end, high)
+    if start < end {
+      append(edit moved, Span { start: start - low + place, end: end - low + place })
+    }
+  }
+}
+
+// A set has only one tidy list.
+pub proof fn same_ticks_same_spans(a: [Span], b: [Span]) {
+  require is_tidy(a), is_tidy(b), every tick: Int { holds(a, tick) == holds(b, tick) }
+  claim a == b
+  decreases a.size
+
+  prove if a.size > 0 { holds(a, a[0].start) and not holds(a, a[0].end) }
+  prove if b.size > 0 { holds(b, b[0].start) and not holds(b, b[0].end) }
+
+  if a.size > 0 {
+    prove b.size > 0 and a[0].start == b[0].start
+    prove a[0] == b[0]
+    prove every tick: Int { holds(a[1..], tick) == (holds(a, tick) and tick >= a[0].end) }
+    prove every tick: Int { holds(b[1..], tick) == (holds(b, tick) and tick >= b[0].end) }
+    same_ticks_same_spans(a[1..], b[1..])
+  }
+}

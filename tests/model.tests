@@ -1,5 +1,5 @@
 // Compares every set on a small circle with a plain model, which has a Bool for each tick.
-import arcs { ArcSet, Circle }
+import arcs { ArcSet, Circle, Turn }
 
 fn every_model(period: Int) -> List<List<Bool>> {
   List.filled_by(1 << period, bits => List.filled_by(period, tick => (bits >> tick) % 2 == 1))
@@ -52,6 +52,17 @@ test "sets combine as their ticks do" {
       expect_same(set.union(other), List.filled_by(period, tick => a[tick] or b[tick]))
       expect_same(set.intersection(other), List.filled_by(period, tick => a[tick] and b[tick]))
       expect_same(set.difference(other), List.filled_by(period, tick => a[tick] and not b[tick]))
+    }
+  }
+}
+
+test "a set rotates as its ticks do" {
+  period = each(1..=7)
+  for model in every_model(period) {
+    for ticks in -2 * period..=2 * period {
+      var moved = List.filled(period, false)
+      for tick, held in model { moved[(tick + ticks + 2 * period) % period] = held }
+      expect_same(set_of(model).rotated(Turn(ticks)), moved)
     }
   }
 }

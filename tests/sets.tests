@@ -1,4 +1,4 @@
-import arcs { ArcSet, Circle }
+import arcs { ArcSet, Circle, Period, Turn }
 import sim
 import tasks
 
@@ -60,6 +60,28 @@ test "sets are joined, intersected and subtracted across zero" {
   expect north.intersection(south) == headings([(50, 60), (300, 310)])
   expect north.difference(south) == headings([(311, 49)])
   expect north.complement() == headings([(61, 299)])
+}
+
+test "rotating carries arcs across zero, and mends the cut there" {
+  expect headings([(340, 355)]).rotated(Turn(10)) == headings([(350, 5)])
+  expect headings([(350, 10)]).rotated(Turn(-90 - 720)) == headings([(260, 280)])
+}
+
+fn set_on(period: Period, ends: [(Int, Int)]) -> ArcSet {
+  circle = Circle(period)
+  ArcSet.of(circle, ends.map(((first, last)) => circle.at(first).through(circle.at(last))))
+}
+
+test "rotating and intersecting can be done in either order" (
+  period: Period,
+  a_ends: List<(Int, Int)>,
+  b_ends: List<(Int, Int)>,
+  turn: Turn,
+) {
+  // A few random arcs soon fill a circle, so one set is what its arcs leave out.
+  a = set_on(period, a_ends)
+  b = set_on(period, b_ends).complement()
+  expect a.rotated(turn).intersection(b.rotated(turn)) == a.intersection(b).rotated(turn)
 }
 
 test "values of a different circle are refused" {
