@@ -163,6 +163,27 @@ pub fn ArcSet.rotated(self, turn: Turn) -> ArcSet {
   ArcSet { circle: @circle, spans: spans.rotated(@spans, step, @circle.period) }
 }
 
+// Returns every position that's within `margin` ticks of the set, on either side. The empty set
+// stays empty, however wide the margin.
+pub fn ArcSet.widened(self, margin: Int) -> ArcSet {
+  require margin >= 0, "the margin is negative"
+  claim result.circle == @circle
+
+  claim every tick in 0..@circle.period {
+    result.holds(tick)
+      == any held in 0..@circle.period { @holds(held) and @circle.is_within(held, tick, margin) }
+  }
+
+  // The tick of a span that's nearest to a given one is an end of it, or else that tick itself.
+  prove every span in @spans { @holds(span.start) and @holds(span.end - 1) }
+  ArcSet { circle: @circle, spans: spans.widened(@spans, margin, @circle.period) }
+}
+
+// Whether two of a circle's ticks are at most `margin` apart, one way around or the other.
+pub spec fn Circle.is_within(self, a: Int, b: Int, margin: Int) -> Bool {
+  max(a - b, b - a) <= margin or @period - max(a - b, b - a) <= margin
+}
+
 pub proof fn sets_with_the_same_ticks_are_equal(a: ArcSet, b: ArcSet) {
   require a.circle == b.circle, every tick in 0..a.circle.period { a.holds(tick) == b.holds(tick) }
   claim a == b

@@ -207,6 +207,53 @@ fn append_moved(edit moved: List<Span>, spans: [Span], low: Int, high: Int, plac
   }
 }
 
+// Whether a tick is within `margin` of a span, on the straight line.
+spec fn is_near(spans: [Span], tick: Int, margin: Int) -> Bool {
+  any span in spans { span.start - margin <= tick < span.end + margin }
+}
+
+// Grows every span by `margin` at both ends. What passes 0 or `period` comes in at the other end.
+pub fn widened(spans: [Span], margin: Int, period: Int) -> List<Span> {
+  require margin >= 0 and period >= 1
+  proved require is_tidy(spans) and all_end_by(spans, period)
+  claim is_tidy(result) and all_end_by(result, period)
+
+  claim every tick in 0..period {
+    holds(result, tick)
+      == (is_near(spans, tick + period, margin)
+        or is_near(spans, tick, margin)
+        or is_near(spans, tick - period, margin))
+  }
+
+  if spans.is_empty() { return [] }
+
+  // Of all the spans, the last reaches furthest past the end, and the first furthest before 0.
+  past_end = min(margin - (period - spans[spans.size - 1].end), period)
+  before_zero = min(margin - spans[0].start, period)
+
+  var wide = List<Span>()
+  if past_end > 0 { append(edit wide, Span { start: 0, end: past_end }) }
+  for at, span in spans {
+    invariant is_tidy(wide)
+      and all_start_by(wide, if at == 0 { 0 } else { max(spans[at - 1].start - margin, 0) })
+
+    invariant every tick: Int {
+      holds(wide, tick)
+        == (0 <= tick < period and (tick < past_end or is_near(spans[..at], tick, margin)))
+    }
+
+    start = span.start - min(margin, span.start)
+    end = span.end + min(margin, period - span.end)
+    append(edit wide, Span { start, end })
+  }
+
+  if before_zero > 0 {
+    append(edit wide, Span { start: period - before_zero, end: period })
+  }
+
+  wide
+}
+
 // A set has only one tidy list.
 pub proof fn same_ticks_same_spans(a: [Span], b: [Span]) {
   require is_tidy(a), is_tidy(b), every tick: Int { holds(a, tick) == holds(b, tick) }

@@ -66,3 +66,16 @@ test "a set rotates as its ticks do" {
     }
   }
 }
+
+test "a set widens as if each tick spread to its neighbors, once for each tick of margin" {
+  period = each(1..=8)
+  for model in every_model(period) {
+    var spread = copy model
+    for margin in 0..=2 * period {
+      expect_same(set_of(model).widened(margin), spread)
+      spread = List.filled_by(period, tick => {
+        spread[(tick + period - 1) % period] or spread[tick] or spread[(tick + 1) % period]
+      })
+    }
+  }
+}

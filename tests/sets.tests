@@ -84,6 +84,29 @@ test "rotating and intersecting can be done in either order" (
   expect a.rotated(turn).intersection(b.rotated(turn)) == a.intersection(b).rotated(turn)
 }
 
+test "widening reaches across zero, and merges arcs that meet" {
+  expect headings([(2, 10)]).widened(5) == headings([(357, 15)])
+  expect headings([(350, 358), (9, 20)]).widened(5) == headings([(345, 25)])
+}
+
+test "widening stops at the full circle, and leaves the empty set empty" {
+  expect headings([(0, 0)]).widened(179).complement() == headings([(180, 180)])
+  expect headings([(0, 0)]).widened(each(180, 361, Int.max_value())).is_full()
+  expect ArcSet.empty(compass).widened(Int.max_value()).is_empty()
+}
+
+test "the largest period can be widened and rotated" {
+  most = Int.max_value()
+  expect set_on(most, [(-2, -2)]).widened(5) == set_on(most, [(-7, 3)])
+  expect set_on(most, [(-2, -2)]).widened(most).is_full()
+  expect set_on(most, [(-2, 3)]).rotated(Turn(Int.min_value())) == set_on(most, [(-3, 2)])
+}
+
+test "a negative margin is refused" {
+  sim.allow_panics(1)
+  expect tasks.isolated(() => ArcSet.full(compass).widened(-1)) fails _
+}
+
 test "values of a different circle are refused" {
   sim.allow_panics(5)
   hour = Circle(24).at(1)
