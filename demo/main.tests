@@ -1,0 +1,15 @@
+import system { FakeLog, FakeStdout }
+
+test "the tour gets across zero each time" {
+  var stdout = FakeStdout.new()
+  with Console = edit stdout, Log = FakeLog.new() { main() }
+
+  expect stdout.out.utf8_lossy().lines() == [
+    "From 350 to 20, turn by 30 degrees.",
+    "The nearest heading to 20 in 340 through 15 is 15.",
+    "The wind stayed within 340 through 10.",
+    "Magenta fades to yellow by [300, 330, 0, 30, 60], or by [300, 240, 180, 120, 60].",
+    "Sydney and Seattle are both at work from 22:00 until 01:00 UTC.",
+    "Maintenance can run from 08:30 until 16:30 UTC.",
+  ]
+}
