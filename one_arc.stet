@@ -34,7 +34,11 @@ pub fn Position.until(self, end: Position) -> Arc? {
 }
 
 // Returns the position just after `last`.
-pub fn Arc.end(self) -> Position { @last.rotated(Turn(1)) }
+pub fn Arc.end(self) -> Position {
+  claim result == @last.circle.at(@last.tick + 1)
+
+  @last.rotated(Turn(1))
+}
 
 // Returns how many ticks the arc holds, which is one more than the turn from `first` to `last`.
 pub fn Arc.size(self) -> Int {

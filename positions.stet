@@ -101,6 +101,7 @@ fn share_of(turn: Turn, step: Int, steps: Int) -> Turn {
 // Moves forward by less than a lap. It tests before it adds, since the plain sum could overflow.
 fn Position.advanced(self, ticks: Int) -> Position {
   require 0 <= ticks < @circle.period
+  claim result.circle == @circle and result.tick == (@tick + ticks).floor_mod(@circle.period)
 
   room = @circle.period - @tick
   Position { circle: @circle, tick: if ticks < room { @tick + ticks } else { ticks - room } }
@@ -109,6 +110,7 @@ fn Position.advanced(self, ticks: Int) -> Position {
 // Counts the ticks from here forward to the target.
 fn Position.ticks_ahead(self, target: Position) -> Int {
   require @circle == target.circle
+  claim result == (target.tick - @tick).floor_mod(@circle.period)
 
   difference = target.tick - @tick
   if difference >= 0 { difference } else { difference + @circle.period }
