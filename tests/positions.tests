@@ -58,3 +58,10 @@ test "positions of different circles are refused" {
   expect tasks.isolated(() => compass.at(1).turn_to(hour, :forward)) fails _
   expect tasks.isolated(() => compass.at(1).distance_to(hour)) fails _
 }
+
+test "a period below 1 is refused" {
+  sim.allow_panics(1)
+  period = each(0, -360)
+  expect Period.of(period) is none
+  expect tasks.isolated(() => Circle(period)) fails _
+}

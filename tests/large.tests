@@ -1,0 +1,20 @@
+import arcs { Arc, ArcSet, Circle, Turn }
+
+// Work that's quadratic in the number of arcs, or that visits each tick, would time out here.
+test "many arcs on a huge circle" {
+  count = 100_000
+  pitch = 4_000_000_000_000
+  circle = Circle(count * pitch)
+
+  // These are evenly spaced, but out of order.
+  starts = List.filled_by(count, i => circle.at(i * 7919 % count * pitch))
+  comb = ArcSet.of(circle, starts.map(start => start.through(start.rotated(Turn(pitch / 2 - 1)))))
+  expect comb.arcs().size == count and comb.size() == circle.period / 2
+  expect starts.all(start => comb.contains(start))
+
+  shifted = comb.rotated(Turn(-pitch / 2))
+  expect shifted == comb.complement()
+  expect comb.union(shifted).is_full() and comb.intersection(shifted).is_empty()
+  expect comb.widened(pitch / 4 - 1).complement().size() == 2 * count
+  expect Arc.covering(starts) == circle.at(0).through(circle.at(-pitch))
+}
