@@ -15,3 +15,8 @@ SPEC.md leaves these open. Each has the answer that the package gives today.
 5. Rotating two sets and then intersecting them equals intersecting and then rotating.
 6. The empty set and the full circle are never confused.
 7. A covering arc holds all my positions, no smaller arc does, and their order never changes it.
+
+## Other rules
+- A turn from a position to itself is 0 in every direction, so interpolating between the two stays put and never makes a lap.
+- An arc that goes all the way around keeps its ends, so two such arcs with different ends aren't `==`, though their sets are. A full set's `arcs()` is one arc that starts at 0.
+- An arc prints as `350 through 10`. A set prints as its arcs with commas between them, or as `empty` or `full circle`.

@@ -1,2 +1,81 @@
 # arcs
 Exact positions, turns and sets of arcs on a circle of any period, for headings, hues, times of day and anything else that wraps.
+
+Add the package to a Stet program with `stet add PATH/TO/THIS/FOLDER geometry/arcs`.
+
+```stet
+import geometry/arcs { Arc, ArcSet, Circle, Turn }
+
+fn main() {
+  compass = Circle(360)
+  heading = compass.at(350)
+  Console.print("{heading.turn_to(compass.at(20), :shortest)}")  // 30
+  Console.print("{heading.interpolate(compass.at(20), :forward, 1, 2).tick}")  // 5
+
+  north = compass.at(315).through(compass.at(45))
+  Console.print("{north.clamp(compass.at(90)).tick}")  // 45
+
+  lit = ArcSet.of(compass, [north])
+  Console.print("{lit.intersection(lit.rotated(Turn(60)))}")  // 15 through 45
+  Console.print("{lit.widened(5).complement()}")  // 51 through 309
+
+  if Arc.covering([compass.at(10), compass.at(340), compass.at(355)]) is some(arc) {
+    Console.print("{arc}")  // 340 through 10
+  }
+}
+```
+demo/main.stet is a longer tour, with hues and working hours in two time zones.
+
+## The calls
+A `Circle` is a ring of whole ticks, and its period is any Int from 1 up. Pick a tick that's as fine as you need, such as `Circle(360_000)` for thousandths of a degree. *Forward* is the way that the ticks' numbers grow.
+
+A `Position` is a place on a circle, and a `Turn` is a signed number of ticks, so one can't be passed for the other. Convert with `Turn(30)` and `Int(turn)`. Turns can be added, negated and scaled, and they don't wrap.
+
+| Position | What it returns |
+|-|-|
+| `circle.at(ticks)` | The position at any number of ticks from 0. Its `.tick` is from 0 up to just below the period. |
+| `rotated(turn)` | The position after a turn. |
+| `turn_to(target, direction)` | The turn of less than a lap that gets there, going `:forward`, `:backward` or the `:shortest` way. At half a lap, the shortest way is forward. |
+| `distance_to(other)` | The ticks between the two, the short way around. |
+| `interpolate(target, direction, step, steps)` | The position that's `step / steps` of the way there, to the nearest tick. Halfway between two ticks, it takes the forward one. |
+
+An `Arc` is the ticks from its `.first` position forward to its `.last`, with both of those. It's never empty.
+
+| Arc | What it returns |
+|-|-|
+| `first.through(last)` | The arc with both ends. `a.through(a)` is one tick. |
+| `start.until(end)` | The arc that stops just before `end`. `a.until(a)` is none, since it could mean nothing or everything. |
+| `Arc.covering(positions)` | The smallest arc that holds them all, or none for an empty list. It leaves out the widest gap. In a tie, the arc that starts at the lowest tick wins. |
+| `clamp(position)` | The nearest position on the arc. If both ends are as near, that's `first`. |
+| `contains(position)`, `size()`, `end()` | Whether it holds a position, how many ticks it holds, and the position just after `last`. |
+
+An `ArcSet` is any set of a circle's positions. Two sets are `==` if they hold the same ones.
+
+| ArcSet | What it returns |
+|-|-|
+| `ArcSet.of(circle, arcs)`, `ArcSet.empty(circle)`, `ArcSet.full(circle)` | A new set. The arcs may overlap. |
+| `union(other)`, `intersection(other)`, `difference(other)`, `complement()` | The usual operations on sets. |
+| `rotated(turn)` | The set after a turn. |
+| `widened(margin)` | Every position within `margin` ticks of the set. |
+| `arcs()` | The set as the fewest arcs, in the order of their first ticks. A stretch across zero is one arc. |
+| `contains(position)`, `size()`, `is_empty()`, `is_full()` | What it holds. |
+
+No call's cost depends on the period. `ArcSet.of` and `Arc.covering` sort their input, a set's `contains` is a binary search, and the other calls on sets are at most linear in the number of arcs.
+
+## Checked at run time
+A call panics if it mixes circles of different periods, or is given a period below 1, a negative margin, `steps` below 1, or a `step` outside 0 to `steps`. Check numbers from outside first, as with `Period.of(n)`, which returns none for a bad period. Two circles with the same period are the same circle, so nothing keeps a hue apart from a heading.
+
+## What's proved
+These hold for every period and every turn.
+- No call overflows or panics, apart from the mistakes above, or running out of memory.
+- Rotating a position is exact. A turn to a position lands on it, in the direction that was asked for, and no turn is shorter than the shortest.
+- Interpolating gives the nearest tick, starts and ends at the two positions, and never leaves the chosen way. Going forward visits the same ticks as coming back.
+- Clamping gives the nearest position on the arc, with ties as above.
+- Each call that makes a set gives exactly the positions that it should, `contains` answers truly, and sets with the same positions are equal.
+- Rotating two sets and then intersecting them equals intersecting and then rotating.
+- `is_empty` means that a set has no position, `is_full` means that it has them all, and no set is both.
+- A covering arc holds all the positions, no smaller arc does, and ties go as above. Their order and any repeats make no difference.
+- The arcs from `arcs()` hold exactly the set's positions.
+
+## What's only tested
+That `arcs()` gives the fewest arcs and puts them in order, and a set's exact `size()`, are compared with a plain model for every set on circles of up to 8 ticks. Printing is tested by examples, and speed by a set of 100,000 arcs.
