@@ -13,6 +13,8 @@ pub proof fn the_way_back_visits_the_same_ticks(a: Position, b: Position, step: 
   back = Int(b.turn_to(b.interpolate(a, :backward, steps - step, steps), :backward))
   whole = Int(a.turn_to(b, :forward))
   prove Int(b.turn_to(a, :backward)) == -whole
+
+  // Both ways round the same exact point, so they differ by less than a tick.
   prove -steps < (there - back - whole) * steps < steps
   prove there == back + whole
 }

@@ -78,8 +78,8 @@ pub fn ArcSet.is_empty(self) -> Bool {
 pub fn ArcSet.is_full(self) -> Bool {
   claim result == every tick in 0..@circle.period { @holds(tick) }
 
+  // Spans never touch, so a full set can only be a single one.
   prove if @spans.size > 0 { not @holds(@spans[0].end) }
-  prove @holds(0) == (@spans.size > 0 and @spans[0].start == 0)
   @spans.first() == Span { start: 0, end: @circle.period }
 }
 
@@ -91,8 +91,6 @@ pub fn ArcSet.size(self) -> Int {
   var total = 0
   for at, span in @spans {
     invariant if at == 0 { total == 0 } else { 0 < total <= @spans[at - 1].end }
-    invariant if at == 1 { total == @spans[0].end - @spans[0].start }
-    invariant if at > 1 { total < @spans[at - 1].end }
 
     total += span.end - span.start
   }

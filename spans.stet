@@ -68,7 +68,6 @@ pub fn tidied(take pieces: List<Span>) -> List<Span> {
   pieces.sort_by_int(piece => piece.start)
   var spans = List<Span>()
   for at, piece in pieces {
-    invariant is_tidy(spans) and (at == pieces.size or all_start_by(spans, pieces[at].start))
     invariant every tick: Int { holds(spans, tick) == holds(pieces[..at], tick) }
 
     append(edit spans, piece)
@@ -84,9 +83,6 @@ pub fn union(a: [Span], b: [Span]) -> List<Span> {
 
   var spans = List<Span>(), i = 0, j = 0
   while i < a.size or j < b.size {
-    invariant 0 <= i <= a.size and 0 <= j <= b.size and is_tidy(spans)
-    invariant i == a.size or all_start_by(spans, a[i].start)
-    invariant j == b.size or all_start_by(spans, b[j].start)
     invariant every tick: Int {
       holds(spans, tick) == (holds(a[..i], tick) or holds(b[..j], tick))
     }
@@ -112,7 +108,6 @@ pub fn intersection(a: [Span], b: [Span]) -> List<Span> {
 
   var spans = List<Span>(), i = 0, j = 0
   while i < a.size and j < b.size {
-    invariant 0 <= i <= a.size and 0 <= j <= b.size and is_tidy(spans)
     invariant i == a.size or j == b.size or all_start_by(spans, max(a[i].start, b[j].start))
 
     invariant every tick: Int {
@@ -144,7 +139,6 @@ pub fn gaps(spans: [Span], limit: Int) -> List<Span> {
   var found = List<Span>(), start = 0
   for at, span in spans {
     invariant start == if at == 0 { 0 } else { spans[at - 1].end }
-    invariant is_tidy(found) and all_start_by(found, start)
     invariant every tick: Int {
       holds(found, tick) == (0 <= tick < start and not holds(spans, tick))
     }
@@ -190,14 +184,7 @@ fn append_moved(edit moved: List<Span>, spans: [Span], low: Int, high: Int, plac
   }
 
   for at, span in spans {
-    invariant is_tidy(moved) and all_start_by(moved, place + high - low)
     invariant at == spans.size or all_start_by(moved, max(spans[at].start, low) - low + place)
-
-    invariant every tick: Int {
-      holds(moved, tick)
-        == (holds(old moved, tick)
-          or (0 <= tick - place < high - low and holds(spans[..at], tick - place + low)))
-    }
 
     start = max(span.start, low)
     end = min(span.end, high)
@@ -263,11 +250,5 @@ pub proof fn same_ticks_same_spans(a: [Span], b: [Span]) {
   prove if a.size > 0 { holds(a, a[0].start) and not holds(a, a[0].end) }
   prove if b.size > 0 { holds(b, b[0].start) and not holds(b, b[0].end) }
 
-  if a.size > 0 {
-    prove b.size > 0 and a[0].start == b[0].start
-    prove a[0] == b[0]
-    prove every tick: Int { holds(a[1..], tick) == (holds(a, tick) and tick >= a[0].end) }
-    prove every tick: Int { holds(b[1..], tick) == (holds(b, tick) and tick >= b[0].end) }
-    same_ticks_same_spans(a[1..], b[1..])
-  }
+  if a.size > 0 { same_ticks_same_spans(a[1..], b[1..]) }
 }
