@@ -85,16 +85,19 @@ pub fn ArcSet.is_full(self) -> Bool {
 
 // Returns how many ticks the set holds.
 pub fn ArcSet.size(self) -> Int {
+  claim result == range_list(0, @circle.period).count(tick => @holds(tick))
   claim 0 <= result <= @circle.period
   claim (result == 0) == @is_empty() and (result == @circle.period) == @is_full()
 
   var total = 0
   for at, span in @spans {
     invariant if at == 0 { total == 0 } else { 0 < total <= @spans[at - 1].end }
+    invariant total == @spans[..at].sum(done => done.end - done.start)
 
     total += span.end - span.start
   }
 
+  proof spans.lengths_add_up_to_the_count(@spans, @circle.period)
   total
 }
 

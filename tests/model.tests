@@ -1,4 +1,5 @@
-// Compares every set on a small circle with a plain model, which has a Bool for each tick.
+// Compares every set on a small circle, and some larger sets, with a plain model that has a Bool
+// for each tick.
 import arcs { ArcSet, Circle, Turn }
 
 fn every_model(period: Int) -> List<List<Bool>> {
@@ -40,6 +41,23 @@ test "a set's arcs are its longest runs of ticks, in order" {
     expect set.arcs().map(arc => (arc.first.tick, arc.size())) == runs
     expect ArcSet.of(set.circle, set.arcs()) == set
   }
+}
+
+// Has this many runs and as many gaps, of 1 to 3 ticks each. The first run is 3 ticks long, and
+// starts `shift` ticks before zero.
+fn striped_model(runs: Int, shift: Int) -> List<Bool> {
+  var stripes = List<Bool>()
+  for run in 0..runs {
+    stripes.grow_by(3 - run % 3, true)
+    stripes.grow_by(1 + run / 2 % 3, false)
+  }
+
+  stripes[shift..] + stripes[..shift]
+}
+
+test "a set of many arcs agrees with the model, wherever zero falls" {
+  model = striped_model(each(1, 2, 8, 9, 10, 17, 33, 100, 257, 999, 1000), each(0..=3))
+  expect_same(set_of(model), model)
 }
 
 test "sets combine as their ticks do" {
