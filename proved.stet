@@ -1,5 +1,5 @@
 // Laws that relate several calls. This file is only here for its proofs, and users can't import it.
-import ./arcs { Arc, ArcSet, Position, Turn }
+import ./arcs { Arc, ArcSet, Circle, Position, Turn }
 
 pub proof fn no_turn_is_shorter_than_the_shortest(start: Position, turn: Turn) {
   claim Int(start.turn_to(start.rotated(turn), :shortest)).abs() <= max(Int(turn), -Int(turn))
@@ -42,4 +42,23 @@ pub proof fn rotating_commutes_with_intersecting(a: ArcSet, b: ArcSet, turn: Tur
 
 pub proof fn no_set_is_both_empty_and_full(set: ArcSet) {
   claim not (set.is_empty() and set.is_full())
+}
+
+pub proof fn no_fewer_arcs_make_the_same_set(circle: Circle, given: [Arc]) {
+  require every arc in given { arc.first.circle == circle }
+  claim ArcSet.of(circle, given).arcs().size <= given.size
+
+  set = ArcSet.of(circle, given)
+  if set.is_full() {
+    prove set.holds(0)
+  } else {
+    // A listed arc starts just after a gap, so one of the given arcs has to start there too.
+    starts = given.map(arc => arc.first.tick)
+    prove every arc in set.arcs() { set.holds(arc.first.tick) }
+    prove every arc in set.arcs() {
+      any other in given { other.first.tick == arc.first.tick }
+    }
+
+    pigeonhole(set.arcs(), arc => arc.first.tick, starts)
+  }
 }

@@ -109,6 +109,14 @@ pub fn ArcSet.arcs(self) -> List<Arc> {
     @holds(tick) == any arc in result { arc.holds(tick) }
   }
 
+  claim every j in 0..result.size {
+    every i in 0..j { result[i].first.tick < result[j].first.tick }
+  }
+
+  // Each arc is a whole stretch of the set, so it can't be made longer at either end.
+  claim @is_full() or every arc in result { @has_gaps_around(arc) }
+  claim if @is_full() { result.size == 1 and result[0].first.tick == 0 }
+
   var arcs = @spans.map(span => @circle.at(span.start).through(@circle.at(span.end - 1)))
   if arcs.size > 1 and arcs[arcs.size - 1].end() == arcs[0].first {
     after_zero = arcs.remove(0)
@@ -116,6 +124,13 @@ pub fn ArcSet.arcs(self) -> List<Arc> {
   }
 
   arcs
+}
+
+// Whether the set holds neither the tick just before the arc nor the one just after it.
+pub spec fn ArcSet.has_gaps_around(self, arc: Arc) -> Bool {
+  before = if arc.first.tick == 0 { @circle.period - 1 } else { arc.first.tick - 1 }
+  after = if arc.last.tick == @circle.period - 1 { 0 } else { arc.last.tick + 1 }
+  not @holds(before) and not @holds(after)
 }
 
 pub fn ArcSet.union(self, other: ArcSet) -> ArcSet {

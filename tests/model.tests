@@ -23,23 +23,26 @@ fn expect_same(set: ArcSet, model: [Bool]) {
   expect set.is_full() == not model.has(false)
 }
 
+// Checks that a set's arcs are its longest runs of ticks, in order.
+fn expect_runs(set: ArcSet, model: [Bool]) {
+  period = model.size
+  var runs = List<(Int, Int)>()
+  if not model.has(false) { runs.push((0, period)) }
+  for first in 0..period {
+    if not model[first] or model[(first + period - 1) % period] { continue }
+    var size = 1
+    while model[(first + size) % period] { size += 1 }
+    runs.push((first, size))
+  }
+
+  expect set.arcs().map(arc => (arc.first.tick, arc.size())) == runs
+  expect ArcSet.of(set.circle, set.arcs()) == set
+}
+
 test "a set's arcs are its longest runs of ticks, in order" {
-  period = each(1..=8)
-  for model in every_model(period) {
-    set = set_of(model)
-    expect_same(set, model)
-
-    var runs = List<(Int, Int)>()
-    if not model.has(false) { runs.push((0, period)) }
-    for first in 0..period {
-      if not model[first] or model[(first + period - 1) % period] { continue }
-      var size = 1
-      while model[(first + size) % period] { size += 1 }
-      runs.push((first, size))
-    }
-
-    expect set.arcs().map(arc => (arc.first.tick, arc.size())) == runs
-    expect ArcSet.of(set.circle, set.arcs()) == set
+  for model in every_model(each(1..=8)) {
+    expect_same(set_of(model), model)
+    expect_runs(set_of(model), model)
   }
 }
 
@@ -58,6 +61,7 @@ fn striped_model(runs: Int, shift: Int) -> List<Bool> {
 test "a set of many arcs agrees with the model, wherever zero falls" {
   model = striped_model(each(1, 2, 8, 9, 10, 17, 33, 100, 257, 999, 1000), each(0..=3))
   expect_same(set_of(model), model)
+  expect_runs(set_of(model), model)
 }
 
 test "sets combine as their ticks do" {
