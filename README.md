@@ -29,7 +29,7 @@ demo/main.stet is a longer tour, with hues and working hours in two time zones.
 ## The calls
 A `Circle` is a ring of whole ticks, and its period is any Int from 1 up. Pick a tick that's as fine as you need, such as `Circle(360_000)` for thousandths of a degree. *Forward* is the way that the ticks' numbers grow.
 
-A `Position` is a place on a circle, and a `Turn` is a signed number of ticks, so one can't be passed for the other. Convert with `Turn(30)` and `Int(turn)`. Turns can be added, negated and scaled, and they don't wrap.
+A `Position` is a place on a circle, and a `Turn` is a signed number of ticks, so one can't be passed for the other. Convert with `Turn(30)` and `Int(turn)`. Turns can be added, negated and scaled, and they don't wrap, so the answer has to fit in an Int (see [Checked at run time](#checked-at-run-time)).
 
 | Position | What it returns |
 |-|-|
@@ -65,9 +65,11 @@ No call's cost depends on the period. `ArcSet.of` and `Arc.covering` sort their 
 ## Checked at run time
 A call panics if it mixes circles of different periods, or is given a period below 1, a negative margin, `steps` below 1, or a `step` outside 0 to `steps`. Check numbers from outside first, as with `Period.of(n)`, which returns none for a bad period. Two circles with the same period are the same circle, so nothing keeps a hue apart from a heading.
 
+Arithmetic on turns is Int arithmetic in your own code, and the proofs below stop short of it. Adding, subtracting, negating or scaling panics if the answer doesn't fit in an Int, as when you add two turns of nearly a lap on the largest circle. `position.rotated(a).rotated(b)` is safe even where `a + b` isn't.
+
 ## What's proved
 These hold for every period and every turn.
-- No call overflows or panics, apart from the mistakes above, or running out of memory.
+- No call in the tables overflows or panics, apart from the mistakes above, or running out of memory. That leaves out arithmetic on turns.
 - Rotating a position is exact. A turn to a position lands on it, in the direction that was asked for, and no turn is shorter than the shortest.
 - Interpolating gives the nearest tick, starts and ends at the two positions, and never leaves the chosen way. Going forward visits the same ticks as coming back.
 - Clamping gives the nearest position on the arc, with ties as above.
@@ -75,7 +77,8 @@ These hold for every period and every turn.
 - Rotating two sets and then intersecting them equals intersecting and then rotating.
 - `is_empty` means that a set has no position, `is_full` means that it has them all, and no set is both.
 - A covering arc holds all the positions, no smaller arc does, and ties go as above. Their order and any repeats make no difference.
-- The arcs from `arcs()` hold exactly the set's positions.
+- A set's `size()` is the number of positions that it holds.
+- The arcs from `arcs()` hold exactly the set's positions, and are in the order of their first ticks. Each is a whole stretch, and no shorter list of arcs makes the same set.
 
 ## What's only tested
-That `arcs()` gives the fewest arcs and puts them in order, and a set's exact `size()`, are compared with a plain model for every set on circles of up to 8 ticks. Printing is tested by examples, and speed by a set of 100,000 arcs.
+Printing is tested by examples, and speed by a set of 100,000 arcs.

@@ -1,0 +1,31 @@
+import arcs { Circle, Turn }
+import sim
+import tasks
+
+test "turns are added, negated and scaled without wrapping" {
+  compass = Circle(360)
+  turn = compass.at(10).turn_to(compass.at(350), :forward)
+  expect turn + turn == Turn(680)
+  expect turn - Turn(700) == Turn(-360)
+  expect -turn == Turn(-340)
+  expect turn * 18 == Turn(6120)
+}
+
+test "arithmetic that takes a turn outside an Int panics, and doesn't wrap" {
+  sim.allow_panics(4)
+  circle = Circle(Int.max_value())
+  nearly_a_lap = circle.at(0).turn_to(circle.at(-1), :forward)
+  lowest = -nearly_a_lap - Turn(2)
+  expect nearly_a_lap + Turn(1) == Turn(Int.max_value()) and lowest == Turn(Int.min_value())
+
+  expect tasks.isolated(() => nearly_a_lap + nearly_a_lap) fails _
+  expect tasks.isolated(() => lowest - nearly_a_lap) fails _
+  expect tasks.isolated(() => nearly_a_lap * 2) fails _
+  expect tasks.isolated(() => -lowest) fails _
+}
+
+test "turns that are too large to add can be made one after the other" {
+  circle = Circle(Int.max_value())
+  nearly_a_lap = circle.at(0).turn_to(circle.at(-1), :forward)
+  expect circle.at(0).rotated(nearly_a_lap).rotated(nearly_a_lap) == circle.at(-2)
+}
