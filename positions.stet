@@ -19,7 +19,11 @@ pub type Turn = distinct Int
 // Which way to go around. At exactly half a lap, `shortest` goes forward.
 pub type Direction = forward | backward | shortest
 
-pub fn Circle.new(period: Period) -> Circle { Circle { period } }
+pub fn Circle.new(period: Period) -> Circle {
+  claim result.period == period
+
+  Circle { period }
+}
 
 // Returns the position that's this many ticks from 0. Any number will do, so -10 degrees is 350.
 pub fn Circle.at(self, ticks: Int) -> Position {
