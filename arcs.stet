@@ -8,6 +8,7 @@ pub module
 
 must not panic
 
+import cost
 import ./spans { Span }
 
 part positions, one_arc, covering, sets
