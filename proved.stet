@@ -25,6 +25,19 @@ pub proof fn order_and_repeats_never_change_a_covering_arc(a: [Position], b: [Po
   claim Arc.covering(a) == Arc.covering(b)
 }
 
+pub proof fn no_gap_is_wider_than_the_one_left_out(positions: [Position], gap: Arc) {
+  require positions.size > 0
+  require every position in positions {
+    position.circle == gap.first.circle and not gap.contains(position)
+  }
+
+  claim Arc.covering(positions) is some(arc) and gap.size() <= gap.first.circle.period - arc.size()
+
+  // The rest of the circle is an arc that holds them all.
+  rest = gap.end().through(gap.first.rotated(Turn(-1)))
+  prove rest.covers(positions)
+}
+
 pub proof fn a_set_rotates_with_its_positions(set: ArcSet, position: Position, turn: Turn) {
   require set.circle == position.circle
   claim set.rotated(turn).contains(position.rotated(turn)) == set.contains(position)
