@@ -23,7 +23,7 @@ fn expect_same(set: ArcSet, model: [Bool]) {
   expect set.is_full() == not model.has(false)
 }
 
-// Checks that a set's arcs are its longest runs of ticks, in order.
+// Checks that a set's arcs are its longest runs of ticks, in order, and that it prints as those.
 fn expect_runs(set: ArcSet, model: [Bool]) {
   period = model.size
   var runs = List<(Int, Int)>()
@@ -37,6 +37,11 @@ fn expect_runs(set: ArcSet, model: [Bool]) {
 
   expect set.arcs().map(arc => (arc.first.tick, arc.size())) == runs
   expect ArcSet.of(set.circle, set.arcs()) == set
+
+  if model.has(true) and model.has(false) {
+    printed = runs.map(((first, size)) => "{first} through {(first + size - 1) % period}")
+    expect "{set}" == printed.join(", ")
+  }
 }
 
 test "a set's arcs are its longest runs of ticks, in order" {

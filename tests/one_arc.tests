@@ -1,4 +1,4 @@
-import arcs { Arc, Circle }
+import arcs { Arc, ArcSet, Circle, Period }
 import sim
 import tasks
 
@@ -20,6 +20,17 @@ test "an arc runs from one tick up to the full circle" {
 
   circle = Circle(Int.max_value())
   expect circle.at(5).through(circle.at(4)).size() == Int.max_value()
+}
+
+test "full arcs with different ends differ, though their sets don't" {
+  expect arc(5, 4) != arc(0, 359)
+  expect ArcSet.of(compass, [arc(5, 4)]) == ArcSet.of(compass, [arc(0, 359)])
+}
+
+test "any arc prints as its two ends" (period: Period, from: Int, to: Int) {
+  first = Circle(period).at(from)
+  last = Circle(period).at(to)
+  expect "{first.through(last)}" == "{first.tick} through {last.tick}"
 }
 
 test "until leaves out its end, and doesn't guess between nothing and everything" {

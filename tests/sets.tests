@@ -21,6 +21,11 @@ test "sets with the same positions are equal" {
   expect headings([(10, 18), (20, 30)]) != headings([(10, 30)])
 }
 
+test "sets of different circles are never equal" {
+  expect ArcSet.empty(compass) != ArcSet.empty(Circle(24))
+  expect headings([(0, 23)]) != ArcSet.full(Circle(24))
+}
+
 test "the empty set and the full circle are never confused" {
   circle = Circle(each(1, 2, 360, Int.max_value()))
   empty = ArcSet.empty(circle)
@@ -28,6 +33,7 @@ test "the empty set and the full circle are never confused" {
   expect empty != full
   expect empty.is_empty() and not empty.is_full()
   expect full.is_full() and not full.is_empty()
+  expect "{empty}" == "empty" and "{full}" == "full circle"
   expect ArcSet.of(circle, []) == empty
   expect ArcSet.of(circle, [circle.at(5).through(circle.at(4))]) == full
 }
