@@ -8,13 +8,16 @@ SPEC.md leaves these open. Each has the answer that the package gives today.
 - **What if values from circles of different periods meet?** That's the caller's bug, and the call panics. Nothing is rescaled.
 
 ## Rules that must always hold
-1. No answer is wrong because it crosses zero, or because the period or a turn is huge.
+1. No answer is wrong because it crosses zero, or because the period or a turn is huge. Arithmetic that takes a turn outside an Int stops, and never wraps.
 2. A turn to a position lands on it, in the direction that I asked for, and no turn is shorter than the shortest.
 3. Interpolating never leaves the way that I chose, and clamping gives the nearest position on the arc.
 4. A set that's joined, intersected, complemented, rotated or widened holds exactly the positions that it should.
 5. Rotating two sets and then intersecting them equals intersecting and then rotating.
 6. The empty set and the full circle are never confused.
 7. A covering arc holds all my positions, no smaller arc does, and their order never changes it.
+8. I can't pass a position, or its bare tick, for a turn, or a turn for a position.
+9. A set's size counts each of its positions once, and it lists itself as the fewest arcs, in order.
+10. A valid call is never refused, and one that mixes circles never gives an answer.
 
 ## Other rules
 - A turn from a position to itself is 0 in every direction, so interpolating between the two stays put and never makes a lap.

@@ -29,7 +29,7 @@ demo/main.stet is a longer tour, with hues and working hours in two time zones.
 ## The calls
 A `Circle` is a ring of whole ticks, and its period is any Int from 1 up. Pick a tick that's as fine as you need, such as `Circle(360_000)` for thousandths of a degree. *Forward* is the way that the ticks' numbers grow.
 
-A `Position` is a place on a circle, and a `Turn` is a signed number of ticks, so one can't be passed for the other. Convert with `Turn(30)` and `Int(turn)`. Turns can be added, negated and scaled, and they don't wrap, so the answer has to fit in an Int (see [Checked at run time](#checked-at-run-time)).
+A `Position` is a place on a circle, and a `Turn` is a signed number of ticks, so one can't be passed for the other. Nor does an Int such as a `.tick` pass for a turn, unless it's a literal. Convert with `Turn(ticks)` and `Int(turn)`. Turns can be added, negated and scaled, and they don't wrap, so the answer has to fit in an Int (see [Checked at run time](#checked-at-run-time)).
 
 | Position | What it returns |
 |-|-|
@@ -69,7 +69,8 @@ Arithmetic on turns is Int arithmetic in your own code, and the proofs below sto
 
 ## What's proved
 These hold for every period and every turn.
-- No call in the tables overflows or panics, apart from the mistakes above, or running out of memory. That leaves out arithmetic on turns.
+- Every call in the tables returns, with no overflow or panic, apart from the mistakes above, or running out of memory. That leaves out arithmetic on turns.
+- None of those calls gives an answer for mixed circles, or for a bad period, margin or fraction. The check at run time stops it.
 - Rotating a position is exact. A turn to a position lands on it, in the direction that was asked for, and no turn is shorter than the shortest.
 - Interpolating gives the nearest tick, starts and ends at the two positions, and never leaves the chosen way. Going forward visits the same ticks as coming back.
 - Clamping gives the nearest position on the arc, with ties as above.
@@ -79,6 +80,13 @@ These hold for every period and every turn.
 - A covering arc holds all the positions, no smaller arc does, and ties go as above. Their order and any repeats make no difference.
 - A set's `size()` is the number of positions that it holds.
 - The arcs from `arcs()` hold exactly the set's positions, and are in the order of their first ticks. Each is a whole stretch, and no shorter list of arcs makes the same set.
+- Calls on positions and on one arc have no loop, a set's `contains` takes at most 64 steps, and the other calls on sets are at most linear in the number of arcs. That's by Stet's count of steps, and not by the clock. It leaves out `ArcSet.of`, `Arc.covering`, `==` and printing.
+
+Each call's claims are at the top of its function. proved.stet has the laws that relate several calls, and valid_calls.stet, refused_calls.stet and costs.stet have what's accepted, what's refused and what it costs. Those three name each call, so a new call has to be added to them.
 
 ## What's only tested
-Printing is tested by examples, and speed by a set of 100,000 arcs.
+- That mixing up positions, turns and Ints doesn't compile. The compiler enforces it, and test/misuse.sh tries a list of such mistakes, to notice if the types are loosened.
+- That arithmetic on turns doesn't wrap, and panics when it overflows, by examples.
+- The cost of `ArcSet.of` and `Arc.covering`, by 100,000 arcs on a huge circle.
+- What's printed, by generated arcs, every set on circles of up to 8 ticks, and some sets of up to 1,000 arcs.
+- That `==` tells apart sets of different circles, and full arcs with different ends, by examples.

@@ -13,7 +13,8 @@ pub type Position { pub readonly circle: Circle, pub readonly tick: Int }
 Position is Equal
 
 // A signed number of ticks, which is positive for a forward turn. It belongs to no circle and
-// doesn't wrap, so two laps are a different turn from none.
+// doesn't wrap, so two laps are a different turn from none. Arithmetic that overflows an Int
+// panics.
 pub type Turn = distinct Int
 
 // Which way to go around. At exactly half a lap, `shortest` goes forward.

@@ -1,6 +1,7 @@
 import arcs { Arc, ArcSet, Circle, Turn }
 
-// Work that's quadratic in the number of arcs, or that visits each tick, would time out here.
+// `ArcSet.of` or `Arc.covering` would time out here if it compared every pair, or visited each
+// tick. The other calls' costs are proved in costs.stet.
 test "many arcs on a huge circle" {
   count = 100_000
   pitch = 4_000_000_000_000
