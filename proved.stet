@@ -62,16 +62,14 @@ pub proof fn no_fewer_arcs_make_the_same_set(circle: Circle, given: [Arc]) {
   claim ArcSet.of(circle, given).arcs().size <= given.size
 
   set = ArcSet.of(circle, given)
-  if set.is_full() {
-    prove set.holds(0)
-  } else {
-    // A listed arc starts just after a gap, so one of the given arcs has to start there too.
-    starts = given.map(arc => arc.first.tick)
+  if not set.is_full() {
     prove every arc in set.arcs() { set.holds(arc.first.tick) }
+
+    // A listed arc starts just after a gap, so one of the given arcs has to start there too.
     prove every arc in set.arcs() {
       any other in given { other.first.tick == arc.first.tick }
     }
 
-    pigeonhole(set.arcs(), arc => arc.first.tick, starts)
+    pigeonhole(set.arcs(), arc => arc.first.tick, given.map(arc => arc.first.tick))
   }
 }

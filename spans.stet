@@ -271,7 +271,5 @@ pub proof fn lengths_add_up_to_the_count(spans: [Span], limit: Int) {
     prove range_list(last.start, last.end).count(tick => holds(spans, tick))
       == last.end - last.start
     prove range_list(last.end, limit).count(tick => holds(spans, tick)) == 0
-    range_list_join(0, last.start, last.end)
-    range_list_join(0, last.end, limit)
   }
 }
