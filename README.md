@@ -80,13 +80,12 @@ These hold for every period and every turn.
 - A covering arc holds all the positions, no smaller arc does, and ties go as above. Their order and any repeats make no difference.
 - A set's `size()` is the number of positions that it holds.
 - The arcs from `arcs()` hold exactly the set's positions, and are in the order of their first ticks. Each is a whole stretch, and no shorter list of arcs makes the same set.
-- Calls on positions and on one arc have no loop, a set's `contains` takes at most 64 steps, and the other calls on sets are at most linear in the number of arcs. That's by Stet's count of steps, and not by the clock. It leaves out `ArcSet.of`, `Arc.covering`, `==` and printing.
 
-Each call's claims are at the top of its function. proved.stet has the laws that relate several calls, and valid_calls.stet, refused_calls.stet and costs.stet have what's accepted, what's refused and what it costs. Those three name each call, so a new call has to be added to them.
+Each call's claims are at the top of its function. proved.stet has the laws that relate several calls, and valid_calls.stet and refused_calls.stet have what's accepted and what's refused. Those two name each call, so a new call has to be added to them.
 
 ## What's only tested
 - That mixing up positions, turns and Ints doesn't compile. The compiler enforces it, and test/misuse.sh tries a list of such mistakes, to notice if the types are loosened.
 - That arithmetic on turns doesn't wrap, and panics when it overflows, by examples.
-- The cost of `ArcSet.of` and `Arc.covering`, by 100,000 arcs on a huge circle.
+- What calls cost, by tests on huge circles and 100,000 arcs. They time out if a call visits each tick or compares every pair, or a lookup scans its set. A smaller slowdown would pass.
 - What's printed, by generated arcs, every set on circles of up to 8 ticks, and some sets of up to 1,000 arcs.
 - That `==` tells apart sets of different circles, and full arcs with different ends, by examples.

@@ -8,7 +8,6 @@ pub module
 
 must not panic
 
-import cost
 import ./spans { Span }
 
 part positions, one_arc, covering, sets

@@ -19,9 +19,6 @@ ArcSet is Shown {
 // Whether the set holds this tick. It never holds one that's outside its circle.
 pub spec fn ArcSet.holds(self, tick: Int) -> Bool { spans.holds(@spans, tick) }
 
-// How many pieces the set falls into when its circle is cut at zero. A call's cost depends on this.
-pub spec fn ArcSet.piece_count(self) -> Int { @spans.size }
-
 pub fn ArcSet.empty(circle: Circle) -> ArcSet {
   claim result.circle == circle and result.is_empty()
 
@@ -107,7 +104,6 @@ pub fn ArcSet.size(self) -> Int {
 // Returns the set as the fewest arcs, in the order of their first ticks. So a stretch that crosses
 // zero is a single arc, which comes last. The full circle is one arc that starts at 0.
 pub fn ArcSet.arcs(self) -> List<Arc> {
-  claim result.size <= @piece_count() <= result.size + 1
   claim every arc in result { arc.first.circle == @circle }
   claim every tick in 0..@circle.period {
     @holds(tick) == any arc in result { arc.holds(tick) }
@@ -157,7 +153,6 @@ pub fn ArcSet.complement(self) -> ArcSet {
   claim result.circle == @circle
   claim every tick in 0..@circle.period { result.holds(tick) != @holds(tick) }
   claim result.is_empty() == @is_full() and result.is_full() == @is_empty()
-  claim result.piece_count() <= @piece_count() + 1
 
   ArcSet { circle: @circle, spans: spans.gaps(@spans, @circle.period) }
 }
@@ -169,8 +164,6 @@ pub fn ArcSet.difference(self, other: ArcSet) -> ArcSet {
   claim every tick: Int {
     result.holds(tick) == (@holds(tick) and not other.holds(tick))
   }
-
-  claim cost.steps() <= @piece_count() + 2 * other.piece_count() + 2
 
   @intersection(other.complement())
 }

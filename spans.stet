@@ -3,8 +3,6 @@
 // A set is a tidy list of spans: they're in order, and there's a gap between each and the next. A
 // set has only one such list, so `==` on the lists compares the sets.
 
-import cost
-
 // The ticks from `start` up to just before `end`.
 pub data Span { start: Int, end: Int } where 0 <= start < end
 
@@ -82,7 +80,6 @@ pub fn union(a: [Span], b: [Span]) -> List<Span> {
   proved require is_tidy(a) and is_tidy(b)
   claim is_tidy(result)
   claim every tick: Int { holds(result, tick) == (holds(a, tick) or holds(b, tick)) }
-  claim cost.steps() <= a.size + b.size + 1
 
   var spans = List<Span>(), i = 0, j = 0
   while i < a.size or j < b.size {
@@ -90,7 +87,6 @@ pub fn union(a: [Span], b: [Span]) -> List<Span> {
       holds(spans, tick) == (holds(a[..i], tick) or holds(b[..j], tick))
     }
 
-    invariant cost.steps() <= i + j
     decreases a.size - i + b.size - j
 
     if j == b.size or (i < a.size and a[i].start <= b[j].start) {

@@ -1,7 +1,6 @@
 import arcs { Arc, ArcSet, Circle, Turn }
 
-// `ArcSet.of` or `Arc.covering` would time out here if it compared every pair, or visited each
-// tick. The other calls' costs are proved in costs.stet.
+// Work that's quadratic in the number of arcs, or that visits each tick, would time out here.
 test "many arcs on a huge circle" {
   count = 100_000
   pitch = 4_000_000_000_000
@@ -18,4 +17,30 @@ test "many arcs on a huge circle" {
   expect comb.union(shifted).is_full() and comb.intersection(shifted).is_empty()
   expect comb.widened(pitch / 4 - 1).complement().size() == 2 * count
   expect Arc.covering(starts) == circle.at(0).through(circle.at(-pitch))
+}
+
+// A scan is quick enough to pass the test above, so this one makes many more lookups.
+test "a lookup doesn't scan the set" {
+  circle = Circle(2_000_000)
+  teeth = List.filled_by(100_000, i => circle.at(i * 20))
+  comb = ArcSet.of(circle, teeth.map(tooth => tooth.through(tooth)))
+  expect every tick in 0..circle.period { comb.contains(circle.at(tick)) == (tick % 20 == 0) }
+}
+
+// Every distance here is too long to walk a tick at a time.
+test "calls on positions and arcs don't visit each tick" {
+  ninth = 1_000_000_000_000_000_000
+  circle = Circle(9 * ninth)
+  start = circle.at(7 * ninth)
+  end = circle.at(2 * ninth)
+  expect start.rotated(Turn(4 * ninth)) == end and start.distance_to(end) == 4 * ninth
+  expect start.turn_to(end, each(:forward, :shortest)) == Turn(4 * ninth)
+  expect start.turn_to(end, :backward) == Turn(-5 * ninth)
+  expect start.interpolate(end, :forward, ninth, 2 * ninth) == circle.at(0)
+
+  arc = start.through(end)
+  expect start.until(arc.end()) == arc and arc.size() == 4 * ninth + 1
+  expect arc.contains(circle.at(0)) and arc.clamp(circle.at(0)) == circle.at(0)
+  expect arc.clamp(circle.at(4 * ninth)) == end and arc.clamp(circle.at(5 * ninth)) == start
+  expect ArcSet.full(circle).difference(ArcSet.of(circle, [arc])).size() == 5 * ninth - 1
 }
