@@ -15,8 +15,10 @@ test "many arcs on a huge circle" {
   shifted = comb.rotated(Turn(-pitch / 2))
   expect shifted == comb.complement()
   expect comb.union(shifted).is_full() and comb.intersection(shifted).is_empty()
+  expect comb.difference(shifted) == comb and comb.difference(comb).is_empty()
   expect comb.widened(pitch / 4 - 1).complement().size() == 2 * count
   expect Arc.covering(starts) == circle.at(0).through(circle.at(-pitch))
+  expect "{comb}".count(", ") == count - 1
 }
 
 // A scan is quick enough to pass the test above, so this one makes many more lookups.
