@@ -72,7 +72,8 @@ These hold for every period and every turn.
 - Every call in the tables returns, with no overflow or panic, apart from the mistakes above, or running out of memory. That leaves out arithmetic on turns.
 - None of those calls gives an answer for mixed circles, or for a bad period, margin or fraction. The check at run time stops it.
 - Rotating a position is exact. A turn to a position lands on it, in the direction that was asked for, and no turn is shorter than the shortest.
-- Interpolating gives the nearest tick, starts and ends at the two positions, and never leaves the chosen way. Going forward visits the same ticks as coming back.
+- Interpolating gives the nearest tick, starts and ends at the two positions, and never leaves the chosen way.
+- Interpolating `:forward` and coming back `:backward` visits the same ticks. So does going `:shortest` both ways, except at exactly half a lap, where both trips go forward.
 - Clamping gives the nearest position on the arc, with ties as above.
 - Each call that makes a set gives exactly the positions that it should, `contains` answers truly, and sets with the same positions are equal.
 - Rotating two sets and then intersecting them equals intersecting and then rotating.

@@ -69,8 +69,8 @@ pub fn Position.distance_to(self, other: Position) -> Int {
 }
 
 // Returns the position that's `step` out of `steps` of the way to the target, to the nearest tick.
-// Halfway between two ticks it takes the forward one, whichever way it's going, so that the way
-// back visits the same ticks.
+// Halfway between two ticks it takes the forward one, whichever way it's going, so that coming
+// back over the same arc visits the same ticks.
 pub fn Position.interpolate(
   self,
   target: Position,

@@ -19,6 +19,23 @@ pub proof fn the_way_back_visits_the_same_ticks(a: Position, b: Position, step: 
   prove there == back + whole
 }
 
+// At exactly half a lap the shortest way is forward from both ends, so those two trips differ.
+pub proof fn the_shortest_way_back_does_too(a: Position, b: Position, step: Int, steps: Int) {
+  require a.circle == b.circle, steps >= 1, 0 <= step <= steps
+  require 2 * a.distance_to(b) != a.circle.period
+  claim a.interpolate(b, :shortest, step, steps) == b.interpolate(a, :shortest, steps - step, steps)
+
+  if Int(a.turn_to(b, :shortest)) >= 0 {
+    prove b.turn_to(a, :shortest) == b.turn_to(a, :backward)
+    prove a.turn_to(b, :shortest) == a.turn_to(b, :forward)
+    the_way_back_visits_the_same_ticks(a, b, step, steps)
+  } else {
+    prove a.turn_to(b, :shortest) == a.turn_to(b, :backward)
+    prove b.turn_to(a, :shortest) == b.turn_to(a, :forward)
+    the_way_back_visits_the_same_ticks(b, a, steps - step, steps)
+  }
+}
+
 pub proof fn order_and_repeats_never_change_a_covering_arc(a: [Position], b: [Position]) {
   require every position in a { b.has(position) and position.circle == a[0].circle }
   require every position in b { a.has(position) }

@@ -14,8 +14,11 @@ test quarters {
   350, 10, :forward  => [350, 355, 0, 5, 10]
   350, 10, :backward => [350, 265, 180, 95, 10]
   10, 350, :shortest => [10, 5, 0, 355, 350]
-  0, 180, :shortest  => [0, 45, 90, 135, 180]
   7, 7, :backward    => [7, 7, 7, 7, 7]
+
+  // At half a lap the shortest way is forward from both ends, so the way back is the other half.
+  0, 180, :shortest  => [0, 45, 90, 135, 180]
+  180, 0, :shortest  => [180, 225, 270, 315, 0]
 
   // The middle step is halfway between two ticks.
   359, 0, :forward   => [359, 359, 0, 0, 0]
