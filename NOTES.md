@@ -3,7 +3,7 @@
 ## Open questions
 SPEC.md leaves these open. Each has the answer that the package gives today.
 - **Is an arc a run of ticks, or a stretch of a continuous circle?** A run of ticks. So 350 through 10 holds 21 ticks, a single position is an arc of one tick, and no tick is in both a set and its complement.
-- **What is the fixed rule for equally wide gaps?** The covering arc that starts at the lowest tick wins. No rule for ties can turn with the positions, so rotating evenly spaced ones may pick another gap.
+- **What is the fixed rule for equally wide gaps?** The covering arc that starts at the lowest tick wins. So in any tie, rotating the positions may pick another gap: 350, 10 and 180 give 180 through 10, but turned by 20 they give 10 through 200, and not 200 through 30. Breaking ties by the gaps that follow would avoid that, except where the gaps repeat around the circle, but it's harder to explain.
 - **Which way is shortest at exactly half a lap?** Forward, from either end. So a fade from 0 to 180 passes 90, and the fade back passes 270. Choosing by the lower tick would retrace the way, but then rotating both ends could change the direction.
 - **What does an arc from a position until that same position mean?** It could be nothing or everything, so `until` returns none, and the caller says which.
 - **What if values from circles of different periods meet?** That's the caller's bug, and the call panics. Nothing is rescaled.

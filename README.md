@@ -45,7 +45,7 @@ An `Arc` is the ticks from its `.first` position forward to its `.last`, with bo
 |-|-|
 | `first.through(last)` | The arc with both ends. `a.through(a)` is one tick. |
 | `start.until(end)` | The arc that stops just before `end`. `a.until(a)` is none, since it could mean nothing or everything. |
-| `Arc.covering(positions)` | The smallest arc that holds them all, or none for an empty list. It leaves out the widest gap. In a tie, the arc that starts at the lowest tick wins. |
+| `Arc.covering(positions)` | The smallest arc that holds them all, or none for an empty list. It leaves out the widest gap. In a tie, the arc that starts at the lowest tick wins, so rotating the positions may pick another gap. |
 | `clamp(position)` | The nearest position on the arc. If both ends are as near, that's `first`. |
 | `contains(position)`, `size()`, `end()` | Whether it holds a position, how many ticks it holds, and the position just after `last`. |
 

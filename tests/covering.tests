@@ -21,6 +21,9 @@ test covering {
   360, [240, 0, 120]       => "0 through 240"
   360, [350, 180, 10]      => "180 through 10"
   3, [2, 0, 1]             => "0 through 2"
+
+  // So a tie doesn't turn with the positions. These are 350, 180 and 10, turned by 20.
+  360, [10, 200, 30]       => "10 through 200"
 }
 
 // Tries every arc, from the smallest up and then from the lowest tick up.
