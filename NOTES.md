@@ -16,7 +16,7 @@ SPEC.md leaves these open. Each has the answer that the package gives today.
 5. Rotating two sets and then intersecting them equals intersecting and then rotating.
 6. The empty set and the full circle are never confused.
 7. A covering arc holds all my positions, no smaller arc does, and their order never changes it.
-8. I can't pass a position, or its bare tick, for a turn, or a turn for a position.
+8. I can't pass a position, or its bare tick, for a turn, or a turn for a position. A literal, or a constant with no type, does count as a turn.
 9. A set's size counts each of its positions once, and it lists itself as the fewest arcs, in order.
 10. A valid call is never refused, and one that mixes circles never gives an answer.
 

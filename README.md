@@ -29,7 +29,7 @@ demo/main.stet is a longer tour, with hues and working hours in two time zones.
 ## The calls
 A `Circle` is a ring of whole ticks, and its period is any Int from 1 up. Pick a tick that's as fine as you need, such as `Circle(360_000)` for thousandths of a degree. *Forward* is the way that the ticks' numbers grow.
 
-A `Position` is a place on a circle, and a `Turn` is a signed number of ticks, so one can't be passed for the other. Nor does an Int such as a `.tick` pass for a turn, unless it's a literal. Convert with `Turn(ticks)` and `Int(turn)`. Turns can be added, negated and scaled, and they don't wrap, so the answer has to fit in an Int (see [Checked at run time](#checked-at-run-time)).
+A `Position` is a place on a circle, and a `Turn` is a signed number of ticks, so one can't be passed for the other. Nor does an Int such as a `.tick` pass for a turn. A literal does, and so does a constant with no type, so write `const east: Int = 90`. Convert with `Turn(ticks)` and `Int(turn)`. Turns can be added, negated and scaled, and they don't wrap, so the answer has to fit in an Int (see [Checked at run time](#checked-at-run-time)).
 
 | Position | What it returns |
 |-|-|

@@ -13,6 +13,9 @@ compiles() {
   cat > "$program" <<END
 import arcs
 
+pub const untyped_tick = 90
+pub const typed_tick: Int = 90
+
 pub fn attempt(
   edit position: arcs.Position,
   edit arc: arcs.Arc,
@@ -46,6 +49,10 @@ accepted '_ = (position.rotated(turn), set.rotated(arcs.Turn(position.tick)))'
 refused type-mismatch '_ = position.rotated(position.tick)'
 refused type-mismatch '_ = position.rotated(position)'
 refused type-mismatch '_ = set.rotated(position.tick)'
+
+# Stet treats a constant that has no type as a literal, so that does pass for a turn.
+accepted '_ = (position.rotated(90), position.rotated(untyped_tick))'
+refused type-mismatch '_ = position.rotated(typed_tick)'
 
 # A turn isn't a place.
 accepted '_ = set.contains(set.circle.at(Int(turn)))'
