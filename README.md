@@ -65,6 +65,8 @@ No call's cost depends on the period. `ArcSet.of` and `Arc.covering` sort their 
 ## Checked at run time
 A call panics if it mixes circles of different periods, or is given a period below 1, a negative margin, `steps` below 1, or a `step` outside 0 to `steps`. Check numbers from outside first, as with `Period.of(n)`, which returns none for a bad period. Two circles with the same period are the same circle, so nothing keeps a hue apart from a heading.
 
+`Arc.covering` and `ArcSet.of` check every item's circle, so `stet check` may warn your program of a `slow-guard`. It's one pass over a list that gets sorted anyway, so write `// allow(slow-guard): why` above your function.
+
 Arithmetic on turns is Int arithmetic in your own code, and the proofs below stop short of it. Adding, subtracting, negating or scaling panics if the answer doesn't fit in an Int, as when you add two turns of nearly a lap on the largest circle. `position.rotated(a).rotated(b)` is safe even where `a + b` isn't.
 
 ## What's proved
