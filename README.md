@@ -60,7 +60,14 @@ An `ArcSet` is any set of a circle's positions. Two sets are `==` if they hold t
 | `arcs()` | The set as the fewest arcs, in the order of their first ticks. A stretch across zero is one arc. |
 | `contains(position)`, `size()`, `is_empty()`, `is_full()` | What it holds. |
 
-No call's cost depends on the period. `ArcSet.of` and `Arc.covering` sort their input, a set's `contains` is a binary search, and the other calls on sets are at most linear in the number of arcs.
+A set can be searched from a starting position. The nearest answer is the one that's the least turn from `start`, going in the `direction`. The start itself counts, and the search goes on across zero, for just under a lap. `:shortest` looks both ways, and a tie goes forward.
+
+| Search | What it returns |
+|-|-|
+| `nearest_inside(start, direction)` | The nearest position in the set, or none for the empty set. |
+| `nearest_outside(start, direction)` | The nearest position outside the set, or none for the full circle. Going forward from inside working hours, that's closing time. |
+
+No call's cost depends on the period. `ArcSet.of` and `Arc.covering` sort their input, a set's `contains`, `nearest_inside` and `nearest_outside` use binary search, and the other calls on sets are at most linear in the number of arcs.
 
 ## Checked at run time
 A call panics if it mixes circles of different periods, or is given a period below 1, a negative margin, `steps` below 1, or a `step` outside 0 to `steps`. Check numbers from outside first, as with `Period.of(n)`, which returns none for a bad period. Two circles with the same period are the same circle, so nothing keeps a hue apart from a heading.

@@ -92,3 +92,15 @@ pub fn widened_returned(set: ArcSet, margin: Int) {
 
   _ = set.widened(margin)
 }
+
+pub fn nearest_inside_returned(set: ArcSet, start: Position, direction: Direction) {
+  claim set.circle == start.circle
+
+  _ = set.nearest_inside(start, direction)
+}
+
+pub fn nearest_outside_returned(set: ArcSet, start: Position, direction: Direction) {
+  claim set.circle == start.circle
+
+  _ = set.nearest_outside(start, direction)
+}

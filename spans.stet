@@ -45,6 +45,24 @@ pub fn contains(spans: [Span], tick: Int) -> Bool {
   started > 0 and tick < spans[started - 1].end
 }
 
+// Returns the span that holds a tick, or else the gap that does. The last gap ends at `limit`.
+pub fn run_around(spans: [Span], tick: Int, limit: Int) -> Span {
+  require 0 <= tick < limit
+  proved require is_tidy(spans) and all_end_by(spans, limit)
+  claim result.holds(tick) and result.end <= limit
+  claim every other in result.start..result.end { holds(spans, other) == holds(spans, tick) }
+  claim result.start == 0 or holds(spans, result.start - 1) != holds(spans, tick)
+  claim result.end == limit or holds(spans, result.end) != holds(spans, tick)
+
+  started = spans.partition_point(span => span.start <= tick)
+  if started > 0 and tick < spans[started - 1].end { return spans[started - 1] }
+
+  Span {
+    start: if started > 0 { spans[started - 1].end } else { 0 },
+    end: if started < spans.size { spans[started].start } else { limit },
+  }
+}
+
 // Adds a span that starts no earlier than the others, and merges it with the last if they touch.
 pub fn append(edit spans: List<Span>, span: Span) {
   proved require is_tidy(spans) and all_start_by(spans, span.start)

@@ -54,6 +54,14 @@ pub fn any_set(set: ArcSet, position: Position, turn: Turn, margin: Int) {
   _ = (set.complement(), set.rotated(turn), set.widened(margin))
 }
 
+pub fn any_search(set: ArcSet, start: Position, direction: Direction) {
+  require set.circle == start.circle
+  claim never panics
+  claim terminates
+
+  _ = (set.nearest_inside(start, direction), set.nearest_outside(start, direction))
+}
+
 pub fn any_sets_of_one_circle(a: ArcSet, b: ArcSet) {
   require a.circle == b.circle
   claim never panics

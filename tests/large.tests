@@ -29,6 +29,17 @@ test "a lookup doesn't scan the set" {
   expect every tick in 0..circle.period { comb.contains(circle.at(tick)) == (tick % 20 == 0) }
 }
 
+test "finding the nearest position doesn't scan or copy the set" {
+  circle = Circle(400_000)
+  teeth = List.filled_by(100_000, i => circle.at(i * 4))
+  comb = ArcSet.of(circle, teeth.map(tooth => tooth.through(tooth.rotated(Turn(1)))))
+  expect every tick in 0..circle.period {
+    comb.nearest_inside(circle.at(tick), :shortest) == circle.at(tick + [0, 0, -1, 1][tick % 4])
+      and comb.nearest_outside(circle.at(tick), :shortest)
+        == circle.at(tick + [-1, 1, 0, 0][tick % 4])
+  }
+}
+
 // Every distance here is too long to walk a tick at a time.
 test "calls on positions and arcs don't visit each tick" {
   ninth = 1_000_000_000_000_000_000

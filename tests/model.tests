@@ -1,6 +1,6 @@
 // Compares every set on a small circle, and some larger sets, with a plain model that has a Bool
 // for each tick.
-import arcs { ArcSet, Circle, Turn }
+import arcs { ArcSet, Circle, Direction, Turn }
 
 fn every_model(period: Int) -> List<List<Bool>> {
   List.filled_by(1 << period, bits => List.filled_by(period, tick => (bits >> tick) % 2 == 1))
@@ -103,6 +103,40 @@ test "a set widens as if each tick spread to its neighbors, once for each tick o
       spread = List.filled_by(period, tick => {
         spread[(tick + period - 1) % period] or spread[tick] or spread[(tick + 1) % period]
       })
+    }
+  }
+}
+
+// Walks away from the start a tick at a time, and returns the first tick that's wanted.
+fn walk_to(period: Int, start: Int, direction: Direction, is_wanted: fn(Int) -> Bool) -> Int? {
+  for ticks in 0..period {
+    ahead = (start + ticks) % period
+    behind = (start - ticks + period) % period
+    if direction != :backward and is_wanted(ahead) { return ahead }
+    if direction != :forward and is_wanted(behind) { return behind }
+  }
+
+  none
+}
+
+// Every set of up to 8 ticks, and some with enough arcs to make a binary search work.
+fn models_to_search() -> List<List<Bool>> {
+  var models = List<List<Bool>>()
+  for period in 1..=8 { models.append(every_model(period)) }
+  for shift in 0..=3 { models.push(striped_model(17, shift)) }
+  models
+}
+
+test "the nearest position is the first that a walk meets" {
+  direction = each(Direction.all)
+  for model in models_to_search() {
+    set = set_of(model)
+    for tick in 0..model.size {
+      start = set.circle.at(tick)
+      inside = walk_to(model.size, tick, direction, at => model[at])
+      outside = walk_to(model.size, tick, direction, at => not model[at])
+      expect set.nearest_inside(start, direction) == inside.map(at => set.circle.at(at))
+      expect set.nearest_outside(start, direction) == outside.map(at => set.circle.at(at))
     }
   }
 }

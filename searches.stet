@@ -1,0 +1,99 @@
+// Searches of a set from a starting position.
+part of arcs
+
+// Returns the position in the set that's the least turn from `start`, going that way. That may be
+// `start` itself, and a tie goes forward. The empty set gives none.
+pub fn ArcSet.nearest_inside(self, start: Position, direction: Direction) -> Position? {
+  require @circle == start.circle, "the position is on a different circle"
+  claim (result is none) == @is_empty()
+  claim if result is some(found) { found.circle == @circle and @contains(found) }
+
+  claim every other: Position {
+    if other.circle == @circle and @contains(other) {
+      result is some(found) and start.reaches_first(found, other, direction)
+    }
+  }
+
+  if @contains(start) { start } else { @nearest_unlike(start, direction) }
+}
+
+// Returns the position outside the set that's the least turn from `start`, going that way. That
+// may be `start` itself, and a tie goes forward. The full circle gives none.
+pub fn ArcSet.nearest_outside(self, start: Position, direction: Direction) -> Position? {
+  require @circle == start.circle, "the position is on a different circle"
+  claim (result is none) == @is_full()
+  claim if result is some(found) { found.circle == @circle and not @contains(found) }
+
+  claim every other: Position {
+    if other.circle == @circle and not @contains(other) {
+      result is some(found) and start.reaches_first(found, other, direction)
+    }
+  }
+
+  if @contains(start) { @nearest_unlike(start, direction) } else { start }
+}
+
+// Whether `a` is a smaller turn from here than `b` is, or is as small and wins the tie by being
+// forward. It's also true if they're the same position.
+pub spec fn Position.reaches_first(self, a: Position, b: Position, direction: Direction) -> Bool {
+  require a.circle == @circle and b.circle == @circle
+
+  to_a = Int(@turn_to(a, direction))
+  to_b = Int(@turn_to(b, direction))
+  max(to_a, -to_a) < max(to_b, -to_b) or to_a == to_b or (to_a == -to_b and to_a > 0)
+}
+
+// Returns the nearest position that's outside the set if `start` is in it, or in it if not.
+fn ArcSet.nearest_unlike(self, start: Position, direction: Direction) -> Position? {
+  require @circle == start.circle
+  claim if result is some(found) {
+    found.circle == @circle and @holds(found.tick) != @holds(start.tick)
+  }
+
+  claim every other: Position {
+    if other.circle == @circle and @holds(other.tick) != @holds(start.tick) {
+      result is some(found) and start.reaches_first(found, other, direction)
+    }
+  }
+
+  run = try @run_around(start)
+  ahead = run.end()
+  behind = run.first.rotated(Turn(-1))
+  match direction {
+    :forward => ahead
+    :backward => behind
+    :shortest => if start.ticks_ahead(ahead) <= behind.ticks_ahead(start) { ahead } else { behind }
+  }
+}
+
+// Returns the longest arc around a position that's all in the set or all outside it, or none if
+// that's the whole circle.
+fn ArcSet.run_around(self, position: Position) -> Arc? {
+  require @circle == position.circle
+  claim every tick in 0..@circle.period {
+    if result is none { @holds(tick) == @holds(position.tick) }
+  }
+
+  claim if result is some(run) {
+    run.first.circle == @circle
+      and run.holds(position.tick)
+      and @holds(run.end().tick) != @holds(position.tick)
+      and @holds(run.first.rotated(Turn(-1)).tick) != @holds(position.tick)
+      and every tick in 0..@circle.period {
+        if run.holds(tick) { @holds(tick) == @holds(position.tick) }
+      }
+  }
+
+  period = @circle.period
+  run = spans.run_around(@spans, position.tick, period)
+  if run.start == 0 and run.end == period { return none }
+
+  // The spans are cut at zero, so a run that reaches the cut may go on from its other side.
+  var start = run.start, end = run.end
+  if spans.contains(@spans, 0) == spans.contains(@spans, period - 1) {
+    if run.start == 0 { start = spans.run_around(@spans, period - 1, period).start }
+    if run.end == period { end = spans.run_around(@spans, 0, period).end }
+  }
+
+  @circle.at(start).through(@circle.at(end - 1))
+}
