@@ -66,11 +66,12 @@ A set can be searched from a starting position. The nearest answer is the one th
 |-|-|
 | `nearest_inside(start, direction)` | The nearest position in the set, or none for the empty set. |
 | `nearest_outside(start, direction)` | The nearest position outside the set, or none for the full circle. Going forward from inside working hours, that's closing time. |
+| `nearest_slot(start, direction, length)` | The arc of exactly `length` ticks, all in the set, whose first position is nearest. It always runs forward from there, and may cross zero or run over the start. It's none if no slot fits, as when `length` is more than the period. |
 
 No call's cost depends on the period. `ArcSet.of` and `Arc.covering` sort their input, a set's `contains`, `nearest_inside` and `nearest_outside` use binary search, and the other calls on sets are at most linear in the number of arcs.
 
 ## Checked at run time
-A call panics if it mixes circles of different periods, or is given a period below 1, a negative margin, `steps` below 1, or a `step` outside 0 to `steps`. Check numbers from outside first, as with `Period.of(n)`, which returns none for a bad period. Two circles with the same period are the same circle, so nothing keeps a hue apart from a heading.
+A call panics if it mixes circles of different periods, or is given a period below 1, a negative margin, a slot's `length` below 1, `steps` below 1, or a `step` outside 0 to `steps`. Check numbers from outside first, as with `Period.of(n)`, which returns none for a bad period. Two circles with the same period are the same circle, so nothing keeps a hue apart from a heading.
 
 `Arc.covering` and `ArcSet.of` check every item's circle, so `stet check` may warn your program of a `slow-guard`. It's one pass over a list that gets sorted anyway, so write `// allow(slow-guard): why` above your function.
 

@@ -104,3 +104,9 @@ pub fn nearest_outside_returned(set: ArcSet, start: Position, direction: Directi
 
   _ = set.nearest_outside(start, direction)
 }
+
+pub fn nearest_slot_returned(set: ArcSet, start: Position, direction: Direction, length: Int) {
+  claim set.circle == start.circle and length >= 1
+
+  _ = set.nearest_slot(start, direction, length)
+}

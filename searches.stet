@@ -33,6 +33,33 @@ pub fn ArcSet.nearest_outside(self, start: Position, direction: Direction) -> Po
   if @contains(start) { @nearest_unlike(start, direction) } else { start }
 }
 
+// Returns the arc of exactly `length` ticks, all in the set, whose first position is the least turn
+// from `start`, going that way. A tie goes forward. The arc always runs forward from its first
+// position, and may run over `start`. If no such arc fits, it returns none.
+pub fn ArcSet.nearest_slot(self, start: Position, direction: Direction, length: Int) -> Arc? {
+  require @circle == start.circle, "the position is on a different circle"
+  require length >= 1, "the length is below 1"
+  claim if result is some(slot) { @has_slot(slot, length) }
+
+  claim every other: Arc {
+    if @has_slot(other, length) {
+      result is some(slot) and start.reaches_first(slot.first, other.first, direction)
+    }
+  }
+
+  if length > @circle.period { return none }
+  firsts = ArcSet { circle: @circle, spans: spans.slot_starts(@spans, length, @circle.period) }
+  first = try firsts.nearest_inside(start, direction)
+  first.through(first.advanced(length - 1))
+}
+
+// Whether the arc has exactly `length` ticks, and the set holds them all.
+pub spec fn ArcSet.has_slot(self, arc: Arc, length: Int) -> Bool {
+  arc.first.circle == @circle and arc.size() == length and every tick in 0..@circle.period {
+    if arc.holds(tick) { @holds(tick) }
+  }
+}
+
 // Whether `a` is a smaller turn from here than `b` is, or is as small and wins the tie by being
 // forward. It's also true if they're the same position.
 pub spec fn Position.reaches_first(self, a: Position, b: Position, direction: Direction) -> Bool {

@@ -54,12 +54,13 @@ pub fn any_set(set: ArcSet, position: Position, turn: Turn, margin: Int) {
   _ = (set.complement(), set.rotated(turn), set.widened(margin))
 }
 
-pub fn any_search(set: ArcSet, start: Position, direction: Direction) {
-  require set.circle == start.circle
+pub fn any_search(set: ArcSet, start: Position, direction: Direction, length: Int) {
+  require set.circle == start.circle, length >= 1
   claim never panics
   claim terminates
 
   _ = (set.nearest_inside(start, direction), set.nearest_outside(start, direction))
+  _ = set.nearest_slot(start, direction, length)
 }
 
 pub fn any_sets_of_one_circle(a: ArcSet, b: ArcSet) {

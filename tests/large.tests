@@ -19,6 +19,11 @@ test "many arcs on a huge circle" {
   expect comb.widened(pitch / 4 - 1).complement().size() == 2 * count
   expect Arc.covering(starts) == circle.at(0).through(circle.at(-pitch))
   expect "{comb}".count(", ") == count - 1
+
+  // Only the furthest tooth is long enough for this slot.
+  long = circle.at(-pitch).through(circle.at(-pitch / 2))
+  uneven = comb.union(ArcSet.of(circle, [long]))
+  expect uneven.nearest_slot(circle.at(0), :forward, long.size()) == long
 }
 
 // A scan is quick enough to pass the test above, so this one makes many more lookups.

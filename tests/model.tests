@@ -140,3 +140,22 @@ test "the nearest position is the first that a walk meets" {
     }
   }
 }
+
+test "the nearest slot starts at the first tick with room that a walk meets" {
+  direction = each(Direction.all)
+  for model in models_to_search() {
+    set = set_of(model)
+    period = model.size
+    for length in 1..=period + 1 {
+      has_room = List.filled_by(period, first => {
+        length <= period and every i in 0..length { model[(first + i) % period] }
+      })
+
+      for tick in 0..period {
+        first = walk_to(period, tick, direction, at => has_room[at])
+        expect set.nearest_slot(set.circle.at(tick), direction, length)
+          == first.map(at => set.circle.at(at).through(set.circle.at(at + length - 1)))
+      }
+    }
+  }
+}

@@ -63,9 +63,56 @@ test "the nearest position is found across zero on the largest circle" {
   expect five.complement().nearest_outside(start, direction) == five.circle.at(5)
 }
 
+fn slot(start: Int, direction: Direction, length: Int) -> Text? {
+  channels().nearest_slot(compass.at(start), direction, length).map(arc => "{arc}")
+}
+
+test slot {
+  355, :forward, 16  => "355 through 10"
+  355, :backward, 16 => "355 through 10"
+  355, :shortest, 16 => "355 through 10"
+  355, :forward, 21  => "90 through 110"
+  355, :backward, 21 => "350 through 10"
+  355, :shortest, 21 => "350 through 10"
+  91, :forward, 31   => "90 through 120"
+  91, :backward, 31  => "90 through 120"
+  91, :shortest, 31  => "90 through 120"
+  91, :forward, 32   => none
+  91, :backward, 32  => none
+  91, :shortest, 32  => none
+}
+
+test "a slot on the full circle begins at the start, and is at most a lap" {
+  start = compass.at(200)
+  direction = each(Direction.all)
+  full = ArcSet.full(compass)
+  expect full.nearest_slot(start, direction, 360) == start.through(compass.at(199))
+  expect full.nearest_slot(start, direction, each(361, most)) is none
+  expect ArcSet.empty(compass).nearest_slot(start, direction, 1) is none
+}
+
+test "a slot can be all or nearly all of the largest circle" {
+  circle = Circle(most)
+  start = circle.at(-1)
+  direction = each(Direction.all)
+  expect ArcSet.full(circle).nearest_slot(start, direction, most) == start.through(circle.at(-2))
+
+  all_but_five = set_on(most, [(6, 4)])
+  expect all_but_five.nearest_slot(start, direction, most - 1) == circle.at(6).through(circle.at(4))
+  expect all_but_five.nearest_slot(start, direction, most) is none
+}
+
+test "a length below 1 is refused, whatever the set" {
+  sim.allow_panics(1)
+  set = each(channels(), ArcSet.empty(compass), ArcSet.full(compass))
+  length = each(0, -1, Int.min_value())
+  expect tasks.isolated(() => set.nearest_slot(compass.at(0), :forward, length)) fails _
+}
+
 test "a start from a different circle is refused, whatever the set" {
-  sim.allow_panics(2)
+  sim.allow_panics(3)
   set = each(channels(), ArcSet.empty(compass), ArcSet.full(compass))
   expect tasks.isolated(() => set.nearest_inside(day.at(0), :forward)) fails _
   expect tasks.isolated(() => set.nearest_outside(day.at(0), :forward)) fails _
+  expect tasks.isolated(() => set.nearest_slot(day.at(0), :forward, 1)) fails _
 }
