@@ -67,8 +67,11 @@ A set can be searched from a starting position. The nearest answer is the one th
 | `nearest_inside(start, direction)` | The nearest position in the set, or none for the empty set. |
 | `nearest_outside(start, direction)` | The nearest position outside the set, or none for the full circle. Going forward from inside working hours, that's closing time. |
 | `nearest_slot(start, direction, length)` | The arc of exactly `length` ticks, all in the set, whose first position is nearest. It always runs forward from there, and may cross zero or run over the start. It's none if no slot fits, as when `length` is more than the period. |
+| `turn_to_use_up(start, count)` | The least turn that passes `count` of the set's positions, which count again on each lap. So it may be many laps. A count of 0 gives a turn of 0. Any other gives none if the set is empty, or the turn doesn't fit in an Int. |
 
-No call's cost depends on the period. `ArcSet.of` and `Arc.covering` sort their input, a set's `contains`, `nearest_inside` and `nearest_outside` use binary search, and the other calls on sets are at most linear in the number of arcs.
+A count is a plain Int, and its sign is its direction. A positive one goes forward, and counts the start but not the landing place, so work that ends at closing time lands on closing time, and not on the next opening. A negative one goes backward, and counts the landing place but not the start.
+
+No call's cost depends on the period, a length or a count. `ArcSet.of` and `Arc.covering` sort their input, a set's `contains`, `nearest_inside` and `nearest_outside` use binary search, and the other calls on sets are at most linear in the number of arcs.
 
 ## Checked at run time
 A call panics if it mixes circles of different periods, or is given a period below 1, a negative margin, a slot's `length` below 1, `steps` below 1, or a `step` outside 0 to `steps`. Check numbers from outside first, as with `Period.of(n)`, which returns none for a bad period. Two circles with the same period are the same circle, so nothing keeps a hue apart from a heading.

@@ -110,3 +110,9 @@ pub fn nearest_slot_returned(set: ArcSet, start: Position, direction: Direction,
 
   _ = set.nearest_slot(start, direction, length)
 }
+
+pub fn turn_to_use_up_returned(set: ArcSet, start: Position, count: Int) {
+  claim set.circle == start.circle
+
+  _ = set.turn_to_use_up(start, count)
+}

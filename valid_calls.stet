@@ -63,6 +63,14 @@ pub fn any_search(set: ArcSet, start: Position, direction: Direction, length: In
   _ = set.nearest_slot(start, direction, length)
 }
 
+pub fn any_count(set: ArcSet, start: Position, count: Int) {
+  require set.circle == start.circle
+  claim never panics
+  claim terminates
+
+  _ = set.turn_to_use_up(start, count)
+}
+
 pub fn any_sets_of_one_circle(a: ArcSet, b: ArcSet) {
   require a.circle == b.circle
   claim never panics

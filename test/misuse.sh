@@ -60,6 +60,12 @@ refused type-mismatch '_ = set.circle.at(turn)'
 refused type-mismatch '_ = set.circle.at(position.turn_to(position, :forward))'
 refused type-mismatch '_ = set.contains(turn)'
 
+# A count is neither a turn nor a place, and what it gives is a turn.
+accepted '_ = set.turn_to_use_up(position, Int(turn)).map(found => position.rotated(found))'
+refused type-mismatch '_ = set.turn_to_use_up(position, turn)'
+refused type-mismatch '_ = set.turn_to_use_up(position, position)'
+refused type-mismatch '_ = set.turn_to_use_up(position, 1).map(found => set.circle.at(found))'
+
 # Turns can be added and put in order, and positions can't.
 accepted '_ = turn + turn < turn'
 refused distinct-mixed '_ = turn + position.tick'

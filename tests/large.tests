@@ -24,6 +24,11 @@ test "many arcs on a huge circle" {
   long = circle.at(-pitch).through(circle.at(-pitch / 2))
   uneven = comb.union(ArcSet.of(circle, [long]))
   expect uneven.nearest_slot(circle.at(0), :forward, long.size()) == long
+
+  // These counts run out in the furthest tooth, after ten whole laps.
+  far = 11 * circle.period - pitch / 2
+  expect comb.turn_to_use_up(circle.at(0), 11 * comb.size()) == Turn(far)
+  expect comb.turn_to_use_up(circle.at(-pitch / 2), -11 * comb.size()) == Turn(-far)
 }
 
 // A scan is quick enough to pass the test above, so this one makes many more lookups.

@@ -159,3 +159,32 @@ test "the nearest slot starts at the first tick with room that a walk meets" {
     }
   }
 }
+
+// Walks a tick at a time, until it has used up the count.
+fn walk_off(model: [Bool], start: Int, count: Int) -> Turn? {
+  if count != 0 and not model.has(true) { return none }
+  var turn = 0, left = count
+  while left > 0 {
+    if model[(start + turn) % model.size] { left -= 1 }
+    turn += 1
+  }
+
+  while left < 0 {
+    turn -= 1
+    if model[(start + turn).floor_mod(model.size)] { left += 1 }
+  }
+
+  Turn(turn)
+}
+
+test "a count is used up where a walk uses it up, over several laps each way" {
+  for model in models_to_search() {
+    set = set_of(model)
+    most = 3 * model.count(held => held) + 1
+    for tick in 0..model.size {
+      for count in -most..=most {
+        expect set.turn_to_use_up(set.circle.at(tick), count) == walk_off(model, tick, count)
+      }
+    }
+  }
+}
