@@ -158,6 +158,32 @@ test "a turn is none as soon as it's outside an Int, and no sooner" {
   expect turn_past_five(7, each(-2, least)) is none
 }
 
+test "rotating the set and the start together rotates what's found, and keeps the counted turn" (
+  period: Period,
+  ends: List<(Int, Int)>,
+  tick: Int,
+  direction: Direction,
+  length: Period,
+  count: Int,
+  turn: Turn,
+) {
+  // A few random arcs soon fill a circle, so this also tries what they leave out.
+  covered = set_on(period, ends)
+  for set in [covered, covered.complement()] {
+    start = set.circle.at(tick)
+    moved = set.rotated(turn)
+    moved_start = start.rotated(turn)
+    expect moved.nearest_inside(moved_start, direction)
+      == set.nearest_inside(start, direction)?.rotated(turn)
+    expect moved.nearest_outside(moved_start, direction)
+      == set.nearest_outside(start, direction)?.rotated(turn)
+    expect moved.nearest_slot(moved_start, direction, length)
+      == set.nearest_slot(start, direction, length)
+        .map(arc => arc.first.rotated(turn).through(arc.last.rotated(turn)))
+    expect moved.turn_to_use_up(moved_start, count) == set.turn_to_use_up(start, count)
+  }
+}
+
 test "a start from a different circle is refused, whatever the set" {
   sim.allow_panics(4)
   set = each(channels(), ArcSet.empty(compass), ArcSet.full(compass))
