@@ -43,6 +43,8 @@ fn plan_a_call() {
 }
 
 fn hours(start: Int, end: Int) -> ArcSet {
+  // A whole day starts and ends at the same position, which `until` leaves to its caller.
+  if end - start == 24 { return ArcSet.full(day) }
   shift = day.at(start * 60).until(day.at(end * 60)) else panic("a shift has different ends")
   ArcSet.of(day, [shift])
 }

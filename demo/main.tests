@@ -13,3 +13,9 @@ test "the tour gets across zero each time" {
     "Maintenance can run from 08:30 until 16:30 UTC.",
   ]
 }
+
+test "working hours can be a whole day, or end at midnight, or cross it" {
+  expect hours(0, 24) == ArcSet.full(day) and describe(hours(0, 24)) == "all day"
+  expect describe(hours(1, 24)) == "from 01:00 until 00:00"
+  expect describe(hours(22, 6)) == "from 22:00 until 06:00"
+}
