@@ -19,12 +19,17 @@ fn main() {
   Console.print("{lit.intersection(lit.rotated(Turn(60)))}")  // 15 through 45
   Console.print("{lit.widened(5).complement()}")  // 51 through 309
 
+  if lit.nearest_outside(heading, :forward) is some(dark) { Console.print("{dark.tick}") }  // 46
+  if lit.nearest_slot(heading, :forward, 60) is some(slot) {
+    Console.print("{slot}")  // 315 through 14
+  }
+
   if Arc.covering([compass.at(10), compass.at(340), compass.at(355)]) is some(arc) {
     Console.print("{arc}")  // 340 through 10
   }
 }
 ```
-demo/main.stet is a longer tour, with hues and working hours in two time zones.
+demo/main.stet is a longer tour, with hues, working hours in two time zones, and a deadline.
 
 ## The calls
 A `Circle` is a ring of whole ticks, and its period is any Int from 1 up. Pick a tick that's as fine as you need, such as `Circle(360_000)` for thousandths of a degree. *Forward* is the way that the ticks' numbers grow.

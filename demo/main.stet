@@ -9,6 +9,8 @@ fn main() {
   steer()
   blend_hues()
   plan_a_call()
+  plan_work("The office", hours(9, 17))
+  plan_work("The help desk", hours(0, 24))
 }
 
 fn steer() {
@@ -17,6 +19,11 @@ fn steer() {
 
   channel = compass.at(340).through(compass.at(15))
   Console.print("The nearest heading to 20 in {channel} is {channel.clamp(compass.at(20)).tick}.")
+
+  channels = ArcSet.of(compass, [channel, compass.at(90).through(compass.at(120))])
+  if channels.nearest_inside(compass.at(60), :shortest) is some(allowed) {
+    Console.print("The nearest heading to 60 in {channels} is {allowed.tick}.")
+  }
 
   winds = [355, 10, 340, 5].map(degrees => compass.at(degrees))
   if Arc.covering(winds) is some(arc) { Console.print("The wind stayed within {arc}.") }
@@ -40,6 +47,26 @@ fn plan_a_call() {
   // Maintenance keeps half an hour clear of anyone's working day.
   quiet = sydney.union(seattle).widened(30).complement()
   Console.print("Maintenance can run {describe(quiet)} UTC.")
+}
+
+fn plan_work(name: Str, open: ArcSet) {
+  now = day.at(16 * 60 + 30)
+  Console.print("{name} is open {describe(open)}, and it's {clock(now)}.")
+
+  match open.nearest_outside(now, :forward) {
+    some(closing) => Console.print("  It closes at {clock(closing)}.")
+    none => Console.print("  It never closes.")
+  }
+
+  if open.nearest_slot(now, :forward, 60) is some(slot) {
+    Console.print("  The next whole hour is from {clock(slot.first)} until {clock(slot.end())}.")
+  }
+
+  // A deadline may be days away, so it's a turn. Rotating by it gives only the time of day.
+  if open.turn_to_use_up(now, 8 * 60) is some(wait) {
+    due = clock(now.rotated(wait))
+    Console.print("  Eight working hours are up in {Int(wait)} minutes, at {due}.")
+  }
 }
 
 fn hours(start: Int, end: Int) -> ArcSet {

@@ -7,10 +7,19 @@ test "the tour gets across zero each time" {
   expect stdout.out.utf8_lossy().lines() == [
     "From 350 to 20, turn by 30 degrees.",
     "The nearest heading to 20 in 340 through 15 is 15.",
+    "The nearest heading to 60 in 90 through 120, 340 through 15 is 90.",
     "The wind stayed within 340 through 10.",
     "Magenta fades to yellow by [300, 330, 0, 30, 60], or by [300, 240, 180, 120, 60].",
     "Sydney and Seattle are both at work from 22:00 until 01:00 UTC.",
     "Maintenance can run from 08:30 until 16:30 UTC.",
+    "The office is open from 09:00 until 17:00, and it's 16:30.",
+    "  It closes at 17:00.",
+    "  The next whole hour is from 09:00 until 10:00.",
+    "  Eight working hours are up in 1440 minutes, at 16:30.",
+    "The help desk is open all day, and it's 16:30.",
+    "  It never closes.",
+    "  The next whole hour is from 16:30 until 17:30.",
+    "  Eight working hours are up in 480 minutes, at 00:30.",
   ]
 }
 
