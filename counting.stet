@@ -83,13 +83,6 @@ proof fn a_step_adds_its_tick(set: ArcSet, tick: Int) {
   period = set.circle.period
   within = tick.floor_mod(period)
   spans.runs_count_all_or_nothing(set.spans, within, within + 1)
-  if within + 1 < period {
-    prove (tick + 1).floor_div(period) == tick.floor_div(period)
-    prove (tick + 1).floor_mod(period) == within + 1
-  } else {
-    prove (tick + 1).floor_div(period) == tick.floor_div(period) + 1
-    prove (tick + 1).floor_mod(period) == 0
-  }
 }
 
 proof fn counting_is_a_change_of_rank(set: ArcSet, low: Int, high: Int) {

@@ -231,10 +231,6 @@ proof fn rotating_keeps_what_is_passed(set: ArcSet, start: Position, ticks: Int,
 proof fn a_step_passes_one_tick(set: ArcSet, start: Position, ticks: Int) {
   claim set.count_passed(start, ticks + 1) - set.count_passed(start, ticks)
     == Int(set.holds((start.tick + ticks).floor_mod(set.circle.period)))
-
-  if ticks < 0 {
-    range_list_join(start.tick + ticks, start.tick + ticks + 1, start.tick)
-  }
 }
 
 // The position that a turn takes to this one. The lowest turn can't be negated.

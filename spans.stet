@@ -286,9 +286,6 @@ pub fn slot_starts(spans: [Span], length: Int, period: Int) -> List<Span> {
     beyond = if span.end == period { after_zero } else { 0 }
     end = span.end - max(length - 1 - beyond, 0)
     prove not holds(spans, span.end) and not holds(spans, after_zero)
-    prove every tick in span.start..span.end {
-      has_room(spans, tick, length, period) == (tick < end)
-    }
 
     if span.start < end { append(edit starts, Span { start: span.start, end }) }
   }
@@ -330,11 +327,8 @@ pub fn tick_at(spans: [Span], index: Int, limit: Int) -> Int {
   proved require 0 <= index < held_below(spans, limit)
   claim 0 <= result < limit and holds(spans, result) and held_below(spans, result) == index
 
-  prove spans.size > 0
-  proof runs_count_all_or_nothing(spans, 0, spans[0].start)
   var at = 0, left = index
   while left >= spans[at].end - spans[at].start {
-    invariant 0 <= at < spans.size and left >= 0
     invariant held_below(spans, spans[at].start) + left == index
     decreases spans.size - at
 
