@@ -22,7 +22,3 @@ None.
 - A turn from a position to itself is 0 in every direction, so interpolating between the two stays put and never makes a lap.
 - An arc that goes all the way around keeps its ends, so two such arcs with different ends aren't `==`, though their sets are. A full set's `arcs()` is one arc that starts at 0.
 - An arc prints as `350 through 10`. A set prints as its arcs with commas between them, or as `empty` or `full circle`.
-- A search for a position or a slot counts the start itself, and goes on across zero for just under a lap. The shortest way looks both ways, and a tie goes forward.
-- A slot is measured to its first position, and always runs forward from there, even over the start. One that's longer than the period is none, and a length below 1 is refused.
-- A turn that uses up a count of a set's ticks may be many laps. Going forward it counts the start and not the landing place, and going backward it's the other way around. A count of 0 is a turn of 0, even on the empty set.
-- Finding the nearest position in or outside a set costs about what `contains` does. A slot or a counted turn is linear in the number of arcs, whatever the period, the length or the count.

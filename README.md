@@ -88,7 +88,7 @@ Arithmetic on turns is Int arithmetic in your own code, and the proofs below sto
 ## What's proved
 These hold for every period and every turn.
 - Every call in the tables returns, with no overflow or panic, apart from the mistakes above, or running out of memory. That leaves out arithmetic on turns.
-- None of those calls gives an answer for mixed circles, or for a bad period, margin or fraction. The check at run time stops it.
+- None of those calls gives an answer for mixed circles, or for a bad period, margin, length or fraction. The check at run time stops it.
 - Rotating a position is exact. A turn to a position lands on it, in the direction that was asked for, and no turn is shorter than the shortest.
 - Interpolating gives the nearest tick, starts and ends at the two positions, and never leaves the chosen way.
 - Interpolating `:forward` and coming back `:backward` visits the same ticks. So does going `:shortest` both ways, except at exactly half a lap, where both trips go forward.
@@ -99,12 +99,15 @@ These hold for every period and every turn.
 - A covering arc holds all the positions, no smaller arc does, and ties go as above. Their order and any repeats make no difference.
 - A set's `size()` is the number of positions that it holds.
 - The arcs from `arcs()` hold exactly the set's positions, and are in the order of their first ticks. Each is a whole stretch, and no shorter list of arcs makes the same set.
+- The nearest position in or outside a set really is in or outside it, and the nearest slot has the right length and is all in the set. No other is nearer that way, a tie goes forward, and the answer is none only if there's no such position or slot.
+- The turn from `turn_to_use_up` passes exactly the count, and no smaller turn does. It's none only if no turn that fits in an Int does.
+- Rotating a set and the start together rotates the position or slot that's found, and leaves the counted turn the same.
 
 Each call's claims are at the top of its function. proved.stet has the laws that relate several calls, and valid_calls.stet and refused_calls.stet have what's accepted and what's refused. Those two name each call, so a new call has to be added to them.
 
 ## What's only tested
-- That mixing up positions, turns and Ints doesn't compile. The compiler enforces it, and test/misuse.sh tries a list of such mistakes, to notice if the types are loosened.
+- That mixing up positions, turns and Ints, such as counts, doesn't compile. The compiler enforces it, and test/misuse.sh tries a list of such mistakes, to notice if the types are loosened.
 - That arithmetic on turns doesn't wrap, and panics when it overflows, by examples.
-- What calls cost, by tests on huge circles and 100,000 arcs. They time out if a call visits each tick or compares every pair, or a lookup scans its set. A smaller slowdown would pass.
+- What calls cost, by tests on huge circles and 100,000 arcs. They time out if a call visits each tick or lap, or compares every pair, or if `contains`, `nearest_inside` or `nearest_outside` scans its set. A smaller slowdown would pass.
 - What's printed, by generated arcs, every set on circles of up to 8 ticks, and some sets of up to 1,000 arcs.
 - That `==` tells apart sets of different circles, and full arcs with different ends, by examples.
