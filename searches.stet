@@ -117,7 +117,8 @@ fn ArcSet.run_around(self, position: Position) -> Arc? {
 
   // The spans are cut at zero, so a run that reaches the cut may go on from its other side.
   var start = run.start, end = run.end
-  if spans.contains(@spans, 0) == spans.contains(@spans, period - 1) {
+  reaches_cut = run.start == 0 or run.end == period
+  if reaches_cut and spans.contains(@spans, 0) == spans.contains(@spans, period - 1) {
     if run.start == 0 { start = spans.run_around(@spans, period - 1, period).start }
     if run.end == period { end = spans.run_around(@spans, 0, period).end }
   }
