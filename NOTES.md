@@ -1,7 +1,7 @@
 # Notes
 
 ## Open questions
-None.
+- **How is the full circle saved?** As (0, period), such as (0, 1440). The ticket on saving says that an end is the tick just after the arc's last, which would make it (0, 0). But that pair holds nothing, so a shop that never closes would load as one that never opens, against rule 6. The rule wins, for this one set. Every other set that stops at midnight has an end of 0, as the ticket says.
 
 ## Rules that must always hold
 1. No answer is wrong because it crosses zero, or because the period or a turn is huge. Arithmetic that takes a turn outside an Int stops, and never wraps.
@@ -16,9 +16,14 @@ None.
 10. A valid call is never refused, and one that mixes circles never gives an answer.
 11. A search never misses: its answer is what I asked for, and nothing nearer that way is. It gives none only if there's no such position, slot or turn, or the turn doesn't fit in an Int.
 12. Rotating the set and the start together rotates the position or slot that's found, and leaves the counted turn the same.
+13. A loaded set holds exactly the positions that are on its pairs, whatever their order.
+14. Loading never stops the program, whatever the numbers, and gives none only for a number that's out of range.
+15. A set that I save loads again as the same set.
 
 ## Other rules
 - An arc is a run of ticks, and not a stretch of a continuous circle. So 350 through 10 holds 21 ticks, and no tick is in both a set and its complement.
 - A turn from a position to itself is 0 in every direction, so interpolating between the two stays put and never makes a lap.
 - An arc that goes all the way around keeps its ends, so two such arcs with different ends aren't `==`, though their sets are. A full set's `arcs()` is one arc that starts at 0.
 - An arc prints as `350 through 10`. A set prints as its arcs with commas between them, or as `empty` or `full circle`.
+- A set saves as a (start, end) pair for each of its arcs, in their order. The end is the tick just after the arc's last.
+- A loaded pair holds the ticks from its start forward to just before its end, and nothing if its two numbers are the same. A start is from 0 to just below the period, and an end may also be the period.
