@@ -76,6 +76,12 @@ A set can be searched from a starting position. The nearest answer is the one th
 
 A count is a plain Int, and its sign is its direction. A positive one goes forward, and counts the start but not the landing place, so work that ends at closing time lands on closing time, and not on the next opening. A negative one goes backward, and counts the landing place but not the start.
 
+A set can be saved as plain start and end numbers, for settings and database rows. A pair `(start, end)` holds the ticks from its start forward to just before its end, as in "09:00 until 17:00".
+
+| Pairs | What it returns |
+|-|-|
+| `pairs()` | A `(start, end)` pair of Ints for each of the set's `arcs()`, in that order. A stretch across zero is one pair, and one that stops at midnight has an end of 0. The exception is the full circle, which is `(0, period)`. The empty set has no pairs. |
+
 No call's cost depends on the period, a length or a count. `ArcSet.of` and `Arc.covering` sort their input, a set's `contains`, `nearest_inside` and `nearest_outside` use binary search, and the other calls on sets are at most linear in the number of arcs.
 
 ## Checked at run time

@@ -10,4 +10,4 @@ must not panic
 
 import ./spans { Span }
 
-part positions, one_arc, covering, sets, searches, counting
+part positions, one_arc, covering, sets, searches, counting, pairs

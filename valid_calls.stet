@@ -51,7 +51,7 @@ pub fn any_set(set: ArcSet, position: Position, turn: Turn, margin: Int) {
   claim terminates
 
   _ = (set.contains(position), set.size(), set.is_empty(), set.is_full(), set.arcs(), "{set}")
-  _ = (set.complement(), set.rotated(turn), set.widened(margin))
+  _ = (set.complement(), set.rotated(turn), set.widened(margin), set.pairs())
 }
 
 pub fn any_search(set: ArcSet, start: Position, direction: Direction, length: Int) {

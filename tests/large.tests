@@ -19,6 +19,7 @@ test "many arcs on a huge circle" {
   expect comb.widened(pitch / 4 - 1).complement().size() == 2 * count
   expect Arc.covering(starts) == circle.at(0).through(circle.at(-pitch))
   expect "{comb}".count(", ") == count - 1
+  expect comb.pairs() == List.filled_by(count, i => (i * pitch, i * pitch + pitch / 2))
 
   // Only the furthest tooth is long enough for this slot.
   long = circle.at(-pitch).through(circle.at(-pitch / 2))

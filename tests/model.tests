@@ -23,7 +23,8 @@ fn expect_same(set: ArcSet, model: [Bool]) {
   expect set.is_full() == not model.has(false)
 }
 
-// Checks that a set's arcs are its longest runs of ticks, in order, and that it prints as those.
+// Checks that a set's arcs are its longest runs of ticks, in order, and that it prints and saves
+// as those.
 fn expect_runs(set: ArcSet, model: [Bool]) {
   period = model.size
   var runs = List<(Int, Int)>()
@@ -41,6 +42,7 @@ fn expect_runs(set: ArcSet, model: [Bool]) {
   if model.has(true) and model.has(false) {
     printed = runs.map(((first, size)) => "{first} through {(first + size - 1) % period}")
     expect "{set}" == printed.join(", ")
+    expect set.pairs() == runs.map(((first, size)) => (first, (first + size) % period))
   }
 }
 
