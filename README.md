@@ -81,8 +81,11 @@ A set can be saved as plain start and end numbers, for settings and database row
 | Pairs | What it returns |
 |-|-|
 | `pairs()` | A `(start, end)` pair of Ints for each of the set's `arcs()`, in that order. A stretch across zero is one pair, and one that stops at midnight has an end of 0. The exception is the full circle, which is `(0, period)`. The empty set has no pairs. |
+| `ArcSet.of_pairs(circle, pairs)` | The set of the positions on any of the pairs, which may overlap, touch, repeat or come in any order. A pair whose two numbers are the same holds nothing. It's none if any number is out of range. |
 
-No call's cost depends on the period, a length or a count. `ArcSet.of` and `Arc.covering` sort their input, a set's `contains`, `nearest_inside` and `nearest_outside` use binary search, and the other calls on sets are at most linear in the number of arcs.
+A start must be from 0 to just below the period. So must an end, except that it may also be the period, as in 24:00. So on a day of 1440 minutes, `(0, 1440)` is all day and `(0, 0)` is never. A number that's out of range isn't wrapped and doesn't panic, so pairs from outside need no check first.
+
+No call's cost depends on the period, a length or a count. `ArcSet.of`, `ArcSet.of_pairs` and `Arc.covering` sort their input, a set's `contains`, `nearest_inside` and `nearest_outside` use binary search, and the other calls on sets are at most linear in the number of arcs.
 
 ## Checked at run time
 A call panics if it mixes circles of different periods, or is given a period below 1, a negative margin, a slot's `length` below 1, `steps` below 1, or a `step` outside 0 to `steps`. Check numbers from outside first, as with `Period.of(n)`, which returns none for a bad period. Two circles with the same period are the same circle, so nothing keeps a hue apart from a heading.

@@ -45,6 +45,13 @@ pub fn any_lists_of_one_circle(circle: Circle, positions: [Position], given: [Ar
   _ = (ArcSet.of(circle, given), ArcSet.empty(circle), ArcSet.full(circle))
 }
 
+pub fn any_pairs(circle: Circle, pairs: [(Int, Int)]) {
+  claim never panics
+  claim terminates
+
+  _ = ArcSet.of_pairs(circle, pairs)
+}
+
 pub fn any_set(set: ArcSet, position: Position, turn: Turn, margin: Int) {
   require set.circle == position.circle, margin >= 0
   claim never panics

@@ -20,6 +20,7 @@ test "many arcs on a huge circle" {
   expect Arc.covering(starts) == circle.at(0).through(circle.at(-pitch))
   expect "{comb}".count(", ") == count - 1
   expect comb.pairs() == List.filled_by(count, i => (i * pitch, i * pitch + pitch / 2))
+  expect ArcSet.of_pairs(circle, starts.map(start => (start.tick, start.tick + pitch / 2))) == comb
 
   // Only the furthest tooth is long enough for this slot.
   long = circle.at(-pitch).through(circle.at(-pitch / 2))

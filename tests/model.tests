@@ -38,6 +38,7 @@ fn expect_runs(set: ArcSet, model: [Bool]) {
 
   expect set.arcs().map(arc => (arc.first.tick, arc.size())) == runs
   expect ArcSet.of(set.circle, set.arcs()) == set
+  expect ArcSet.of_pairs(set.circle, set.pairs()) == set
 
   if model.has(true) and model.has(false) {
     printed = runs.map(((first, size)) => "{first} through {(first + size - 1) % period}")
@@ -105,6 +106,34 @@ test "a set widens as if each tick spread to its neighbors, once for each tick o
       spread = List.filled_by(period, tick => {
         spread[(tick + period - 1) % period] or spread[tick] or spread[(tick + 1) % period]
       })
+    }
+  }
+}
+
+// Walks from each pair's start until it meets the end, and marks the ticks on the way.
+fn walk_pairs(period: Int, pairs: [(Int, Int)]) -> List<Bool>? {
+  var model = List.filled(period, false)
+  for (start, end) in pairs {
+    if start < 0 or start >= period or end < 0 or end > period { return none }
+    var tick = start
+    while tick != end {
+      model[tick] = true
+      tick += 1
+      if tick == period and end != period { tick = 0 }
+    }
+  }
+
+  model
+}
+
+test "any two pairs load as a walk marks them, or not at all" {
+  period = each(1..=6)
+  numbers = List.filled_by(period + 3, i => i - 1)
+  pairs = numbers.flat_map(start => numbers.map(end => (start, end)))
+  for a in pairs {
+    for b in pairs {
+      expect ArcSet.of_pairs(Circle(period), [a, b])
+        == walk_pairs(period, [a, b]).map(model => set_of(model))
     }
   }
 }

@@ -1,6 +1,8 @@
 import arcs { ArcSet, Circle, Period }
 
+const day = Circle(1440)
 const most = Int.max_value()
+const least = Int.min_value()
 
 // Makes a set from the first and last of each arc.
 fn set_on(period: Period, ends: [(Int, Int)]) -> ArcSet {
@@ -26,4 +28,45 @@ test "the full circle saves with the period as its end, and the empty set as no 
   expect ArcSet.full(circle).pairs() == [(0, circle.period)]
   expect saved(circle.period, [(5, 4)]) == [(0, circle.period)]
   expect ArcSet.empty(circle).pairs().is_empty()
+}
+
+fn loaded(period: Period, pairs: [(Int, Int)]) -> Text {
+  set = ArcSet.of_pairs(Circle(period), pairs) else return "none"
+  "{set}"
+}
+
+test loaded {
+  1440, [(780, 1020), (540, 720), (700, 780)]  => "540 through 1019"
+  1440, [(1320, 360), (300, 420), (1320, 360)] => "1320 through 419"
+  1440, [(1080, 1440)]                         => "1080 through 1439"
+  1440, [(1080, 0)]                            => "1080 through 1439"
+  1440, [(1080, 1440), (0, 120)]               => "1080 through 119"
+  1440, [(600, 600), (540, 560)]               => "540 through 559"
+  1440, [(600, 600)]                           => "empty"
+  1440, []                                     => "empty"
+  most, [(most - 1, most)]                     => "9223372036854775806 through 9223372036854775806"
+  most, [(most - 1, 2)]                        => "9223372036854775806 through 1"
+}
+
+test "pairs that meet at midnight save again as one" {
+  expect ArcSet.of_pairs(day, [(1080, 1440), (0, 120)])?.pairs() == [(1080, 120)]
+}
+
+test "0 until the period is the full circle, and 0 until 0 is nothing" {
+  circle = Circle(each(1, 2, 1440, most))
+  expect ArcSet.of_pairs(circle, [(0, circle.period)]) == ArcSet.full(circle)
+  expect ArcSet.of_pairs(circle, [(0, 0)]) == ArcSet.empty(circle)
+}
+
+test "one number that's out of range makes the whole answer none" {
+  bad = each((-1, 60), (1440, 60), (60, 1441), (60, -1), (2000, 2000), (1440, 1440), (1440, 0))
+  expect ArcSet.of_pairs(day, [bad]) is none
+  expect ArcSet.of_pairs(day, [bad, (540, 1020)]) is none
+  expect ArcSet.of_pairs(day, [(540, 1020), bad]) is none
+  expect ArcSet.of_pairs(day, [(0, 1440), bad]) is none
+}
+
+test "the edges of an Int are out of range, and don't stop the program" {
+  bad = each((least, 0), (0, least), (least, least), (least, most), (most, 0), (most, most))
+  expect ArcSet.of_pairs(Circle(each(1, 1440, most)), [bad]) is none
 }
