@@ -25,5 +25,3 @@
 - A turn from a position to itself is 0 in every direction, so interpolating between the two stays put and never makes a lap.
 - An arc that goes all the way around keeps its ends, so two such arcs with different ends aren't `==`, though their sets are. A full set's `arcs()` is one arc that starts at 0.
 - An arc prints as `350 through 10`. A set prints as its arcs with commas between them, or as `empty` or `full circle`.
-- A set saves as a (start, end) pair for each of its arcs, in their order. The end is the tick just after the arc's last.
-- A loaded pair holds the ticks from its start forward to just before its end, and nothing if its two numbers are the same. A start is from 0 to just below the period, and an end may also be the period.

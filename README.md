@@ -27,6 +27,12 @@ fn main() {
   if Arc.covering([compass.at(10), compass.at(340), compass.at(355)]) is some(arc) {
     Console.print("{arc}")  // 340 through 10
   }
+
+  Console.print("{lit.pairs()}")  // [(315, 46)]
+  match ArcSet.of_pairs(compass, [(270, 360), (0, 30)]) {
+    some(loaded) => Console.print("{loaded}")  // 270 through 29
+    none => Console.print("A number is out of range.")
+  }
 }
 ```
 demo/main.stet is a longer tour, with hues, working hours in two time zones, and a deadline.
@@ -111,6 +117,9 @@ These hold for every period and every turn.
 - The nearest position in or outside a set really is in or outside it, and the nearest slot has the right length and is all in the set. No other is nearer that way, a tie goes forward, and the answer is none only if there's no such position or slot.
 - The turn from `turn_to_use_up` passes exactly the count, and no smaller turn does. It's none only if no turn that fits in an Int does.
 - Rotating a set and the start together rotates the position or slot that's found, and leaves the counted turn the same.
+- `pairs()` gives the first tick of each of the set's arcs and the tick just after it, in their order, and `(0, period)` for the full circle.
+- Loading returns whatever the numbers, and gives none if and only if one is out of range. Otherwise the set holds exactly the positions on the pairs. Their order and any repeats make no difference.
+- A set that's saved loads again on its circle as the same set, even if it's empty or full.
 
 Each call's claims are at the top of its function. proved.stet has the laws that relate several calls, and valid_calls.stet and refused_calls.stet have what's accepted and what's refused. Those two name each call, so a new call has to be added to them.
 
