@@ -6,6 +6,7 @@
 ### What was tried
 All but the tour ran in a separate, optimized program that added the package with `stet add`.
 - **Every call, against a model in unbounded integers.** 200,000 generated cases, with no difference. Periods were 1 to 24, 360, 1440 and up to the largest Int. Ticks clustered at zero and at quarter laps, to make ties and stretches across zero. Turns, margins, lengths, counts and fractions went to the edges of an Int. Pairs overlapped, touched, repeated, were canceled, ended at the period or were out of range. Printing, and saving and reloading, were compared too.
+- **Sets, searches and covering arcs again, against a second model written afresh.** 60,000 cases loaded from pairs, on periods from 1 to the largest Int, with no difference.
 - **Cost.** 500,000 and 2,000,000 pairs or positions on the largest circle, in nine shapes, such as sorted, reversed, all equal, random and with one outlier. Times grew roughly in step with the input, and no call took half a second. Two million `contains` calls with as many searches took 2 s at worst.
 - **Misuse.** Mixed circles, a negative margin, a period of 0 set through `Circle`'s field, and overflow in dividing, scaling or summing turns all stop the program. Editing a position or a set, rebuilding one with `..`, decoding a position from JSON and passing a typed integer for a turn don't compile.
 - README.md's example prints what its comments say, the tour's answers are right, and a caller passes `stet release`.
