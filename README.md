@@ -102,24 +102,24 @@ Arithmetic on turns is Int arithmetic in your own code, and the proofs below sto
 
 ## What's proved
 These hold for every period and every turn.
-- Every call in the tables returns, with no overflow or panic, apart from the mistakes above, or running out of memory. That leaves out arithmetic on turns.
-- None of those calls gives an answer for mixed circles, or for a bad period, margin, length or fraction. The check at run time stops it.
+- Every call in the tables returns, with no overflow or panic, unless you make a mistake listed under [Checked at run time](#checked-at-run-time) or memory runs out. Your own arithmetic on turns isn't covered.
+- Those mistakes are checked for on every call, so mixed circles, or a bad period, margin, length or fraction, never get an answer.
 - Rotating a position is exact. A turn to a position lands on it, in the direction that was asked for, and no turn is shorter than the shortest.
 - Interpolating gives the nearest tick, starts and ends at the two positions, and never leaves the chosen way.
-- Interpolating `:forward` and coming back `:backward` visits the same ticks. So does going `:shortest` both ways, except at exactly half a lap, where both trips go forward.
-- Clamping gives the nearest position on the arc, with ties as above.
-- Each call that makes a set gives exactly the positions that it should, `contains` answers truly, and sets with the same positions are equal.
+- Interpolating `:forward`, and coming back `:backward` in as many steps, visits the same ticks. So does going `:shortest` both ways, except at exactly half a lap, where both trips go forward.
+- Clamping gives the nearest position on the arc. A tie goes to `first`.
+- Each call that makes a set gives exactly the positions that it should, `contains` answers truly, and two sets of one circle are equal if they hold the same positions.
 - Rotating two sets and then intersecting them equals intersecting and then rotating.
 - `is_empty` means that a set has no position, `is_full` means that it has them all, and no set is both.
-- A covering arc holds all the positions, no smaller arc does, and ties go as above. Their order and any repeats make no difference.
+- A covering arc holds all the positions, and no smaller arc does. A tie goes to the arc that starts at the lowest tick. The positions' order and any repeats make no difference.
 - A set's `size()` is the number of positions that it holds.
-- The arcs from `arcs()` hold exactly the set's positions, and are in the order of their first ticks. Each is a whole stretch, and no shorter list of arcs makes the same set.
+- The arcs from `arcs()` hold exactly the set's positions, and are in the order of their first ticks. No two overlap or touch, and the set can't be made from fewer arcs.
 - The nearest position in or outside a set really is in or outside it, and the nearest slot has the right length and is all in the set. No other is nearer that way, a tie goes forward, and the answer is none only if there's no such position or slot.
-- The turn from `turn_to_use_up` passes exactly the count, and no smaller turn does. It's none only if no turn that fits in an Int does.
-- Rotating a set and the start together rotates the position or slot that's found, and leaves the counted turn the same.
-- `pairs()` gives the first tick of each of the set's arcs and the tick just after it, in their order, and `(0, period)` for the full circle.
-- Loading returns whatever the numbers, and gives none if and only if one is out of range. Otherwise the set holds exactly the positions on the pairs. Their order and any repeats make no difference.
-- A set that's saved loads again on its circle as the same set, even if it's empty or full.
+- The turn from `turn_to_use_up` passes exactly `count` of the set's positions, and no smaller turn does. The answer is none only if there's no such turn that fits in an Int.
+- Rotating a set and the start together rotates the position or slot that's found, and doesn't change the answer of `turn_to_use_up`.
+- `pairs()` gives a pair for each of the set's arcs, in order: the arc's first tick, and the tick just after its last. The full circle gives `(0, period)`.
+- Loading pairs never panics, whatever their numbers are. It gives none if a number is out of range. Otherwise the set holds exactly the positions on the pairs. Their order and any repeats make no difference.
+- A set that's saved loads again on its circle as the same set, even if it's empty or full. Pairs don't record the period, so it's up to you to use that circle. Loading them on another can give a different set, with no warning.
 
 Each call's claims are at the top of its function. proved.stet has the laws that relate several calls, and valid_calls.stet and refused_calls.stet have what's accepted and what's refused. Those two name each call, so a new call has to be added to them.
 
