@@ -19,3 +19,24 @@ Each of these looks deliberate, and each was tried.
 4. **Circles of one period are the same circle,** so a set of headings answers `contains` for a hue.
 5. **A tied covering arc doesn't rotate with its positions.** On 360, 0 and 180 give 0 through 180. Rotated by 200 they give 20 through 200, which is the other half. So a tie can come out differently in two time zones.
 6. **Arithmetic on turns panics if it overflows.** That takes turns near the edge of an Int, and it never wrapped.
+
+## 2027-01-06, at 691e3b5
+**No bug found.** The code is the same as above, so this review looked where that one didn't.
+
+### What was tried
+All of it ran in separate programs that added the package with `stet add`.
+- **Long chains of edits.** 48,960 steps, in chains of up to 300, in which a set was rotated, widened, complemented or combined with a new pair, itself or an earlier version of itself. After each step, its pairs, its size and all four searches matched a new model, as did a turn, an interpolation, a clamp and a covering arc. Periods included those around 2^31, 2^32 and 2^53.
+- **Other ways to run it.** Those chains ran in constants computed at build time, and in 160 tasks. The optimized, development and JavaScript builds printed the same bytes.
+- **Input that's awkward to sort.** Loading and covering were right for seven shapes, such as organ pipe, sawtooth and high bits only, at every size from 1 to 1,100, and at 100,000 and 400,000. The largest took under 0.1 s, or under 3 s in JavaScript. 200,000 lookups in a constant set of 50,000 arcs took 3 ms.
+- **Saving through JSON.** A circle and its pairs came back as the same set, for the empty set, the full circle and the largest period. A period of 0 in the JSON is an error, and not a panic. So a caller can close gap 1 above by storing the `Circle` beside the pairs.
+- **A caller with proofs of its own.** One that says `must not panic`, and loads and searches unchecked numbers, proves with no steps. `stet prove deps` passes too.
+- **More misuse.** Editing a set's period, swapping a position's circle, calling into spans.stet, and passing a local Int, a loop's counter or a scaled tick for a turn don't compile.
+- **The tour's `hours`,** for every start from 0 to 24 and end from 0 to 36. With different ends up to 24, it holds the right number of minutes, apart from the case in gap 8.
+
+### For the owner to decide
+These add to the six above. Each follows from a stated rule or from the language, and each was tried.
+
+7. **A whole range that's written with both its ends is one tick.** On 360, `at(0).through(at(360))` has a size of 1, and `at(-180).through(at(180))` clamps 10 to 180. So limits that were meant as "any heading" allow just one, with no warning. `until` gives none for 0 and 360.
+8. **The tour's `hours`, which people copy, wraps a shift of more than a day.** `hours(9, 33)` is all day, but `hours(9, 34)` and `hours(0, 25)` are one hour, with no warning. `hours(24, 0)` panics, as equal hours do.
+9. **Stet's wrapping operators work on turns.** `Turn(Int.max_value()) +% Turn(1)` is the lowest Int, though NOTES.md says that a turn never wraps. A caller has to ask for it by writing `+%`, so I'd leave it.
+10. **Adding arcs one at a time by `union` is quadratic,** as README.md's costs imply. 20,000 took 0.4 s, or 6 s in JavaScript. Passing them all to `ArcSet.of` avoids it.
