@@ -1,4 +1,6 @@
+import sim
 import system { FakeLog, FakeStdout }
+import tasks
 
 test "the tour gets across zero each time" {
   var stdout = FakeStdout.new()
@@ -27,4 +29,27 @@ test "working hours can be a whole day, or end at midnight, or cross it" {
   expect hours(0, 24) == ArcSet.full(day) and describe(hours(0, 24)) == "all day"
   expect describe(hours(1, 24)) == "from 01:00 until 00:00"
   expect describe(hours(22, 6)) == "from 22:00 until 06:00"
+}
+
+fn shift(start: Int, end: Int) -> (Int, Text) {
+  (hours(start, end).size(), describe(hours(start, end)))
+}
+
+test shift {
+  9, 34  => (1440, "all day")
+  0, 25  => (1440, "all day")
+  22, 54 => (1440, "all day")
+  0, 48  => (1440, "all day")
+  0, 24  => (1440, "all day")
+  9, 33  => (1440, "all day")
+  9, 32  => (1380, "from 09:00 until 08:00")
+  22, 30 => (480, "from 22:00 until 06:00")
+  22, 6  => (480, "from 22:00 until 06:00")
+}
+
+test "a shift that doesn't end after it starts needs two different times of day" {
+  sim.allow_panics(3)
+  expect tasks.isolated(() => hours(9, 9)) fails _
+  expect tasks.isolated(() => hours(24, 0)) fails _
+  expect tasks.isolated(() => hours(57, 9)) fails _
 }
