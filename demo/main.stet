@@ -70,6 +70,14 @@ fn plan_work(name: Str, open: ArcSet) {
 }
 
 fn hours(start: Int, end: Int) -> ArcSet {
+  // A shift that ends after it starts holds just the times of day that it passes.
+  claim result.circle == day
+  claim if start < end {
+    every minute in 0..day.period {
+      result.holds(minute) == ((minute - start * 60).floor_mod(day.period) < (end - start) * 60)
+    }
+  }
+
   // A whole day starts and ends at the same position, which `until` leaves to its caller.
   if end - start == 24 { return ArcSet.full(day) }
   shift = day.at(start * 60).until(day.at(end * 60)) else panic("a shift has different ends")
@@ -84,4 +92,12 @@ fn describe(times: ArcSet) -> Text {
 
 fn clock(time: Position) -> Text {
   "{(time.tick / 60).zero_pad(2)}:{(time.tick % 60).zero_pad(2)}"
+}
+
+// Nothing calls this. It's here to prove that no shift is refused for being long.
+pub fn any_shift_that_ends_after_it_starts(start: Int, end: Int) {
+  require start < end
+  claim never panics
+
+  _ = hours(start, end)
 }

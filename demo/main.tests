@@ -53,3 +53,9 @@ test "a shift that doesn't end after it starts needs two different times of day"
   expect tasks.isolated(() => hours(24, 0)) fails _
   expect tasks.isolated(() => hours(57, 9)) fails _
 }
+
+test "a shift holds as many minutes as it lasts, up to the whole day" (a: Int, b: Int) {
+  if a == b { return }
+  (start, end) = (min(a, b), max(a, b))
+  expect hours(start, end).size() == min(i128(end) - start, 24) * 60
+}
