@@ -19,9 +19,11 @@
 13. A loaded set holds exactly the positions that are on its pairs, whatever their order.
 14. Loading never stops the program, whatever the numbers, and gives none only for a number that's out of range.
 15. A set that I save loads again as the same set.
+16. In the tour, a shift that ends after it starts holds as many minutes as it lasts, up to the whole day, and is never refused for being long.
 
 ## Other rules
 - An arc is a run of ticks, and not a stretch of a continuous circle. So 350 through 10 holds 21 ticks, and no tick is in both a set and its complement.
 - A turn from a position to itself is 0 in every direction, so interpolating between the two stays put and never makes a lap.
 - An arc that goes all the way around keeps its ends, so two such arcs with different ends aren't `==`, though their sets are. A full set's `arcs()` is one arc that starts at 0.
 - An arc prints as `350 through 10`. A set prints as its arcs with commas between them, or as `empty` or `full circle`.
+- In the tour, a shift whose end is below its start crosses midnight. One that doesn't end after it starts is refused if its ends are the same time of day, as 9 until 9 and 24 until 0 are.

@@ -120,6 +120,7 @@ These hold for every period and every turn.
 - `pairs()` gives a pair for each of the set's arcs, in order: the arc's first tick, and the tick just after its last. The full circle gives `(0, period)`.
 - Loading pairs never panics, whatever their numbers are. It gives none if a number is out of range. Otherwise the set holds exactly the positions on the pairs. Their order and any repeats make no difference.
 - A set that's saved loads again on its circle as the same set, even if it's empty or full. Pairs don't record the period, so it's up to you to use that circle. Loading them on another can give a different set, with no warning.
+- In the tour, a shift that ends after it starts is never refused, and holds exactly the times of day that it passes. So one of 24 hours or more is all day.
 
 Each call's claims are at the top of its function. proved.stet has the laws that relate several calls, and valid_calls.stet and refused_calls.stet have what's accepted and what's refused. Those two name each call, so a new call has to be added to them.
 
@@ -129,3 +130,4 @@ Each call's claims are at the top of its function. proved.stet has the laws that
 - What calls cost, by tests on huge circles and 100,000 arcs. They time out if a call visits each tick or lap, or compares every pair, or if `contains`, `nearest_inside` or `nearest_outside` scans its set. A smaller slowdown would pass.
 - What's printed, by generated arcs, every set on circles of up to 8 ticks, and some sets of up to 1,000 arcs.
 - That `==` tells apart sets of different circles, and full arcs with different ends, by examples.
+- The tour's shifts that don't end after they start, and what the tour prints, by examples.

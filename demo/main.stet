@@ -78,11 +78,13 @@ fn hours(start: Int, end: Int) -> ArcSet {
     }
   }
 
-  // A whole day starts and ends at the same position, which `until` leaves to its caller.
-  if end - start == 24 { return ArcSet.full(day) }
-  shift = day.at(start * 60).until(day.at(end * 60)) else panic("a shift has different ends")
+  // Positions forget whole days, so the length is tested first, in a type that can't overflow.
+  if i128(end) - start >= 24 { return ArcSet.full(day) }
+  shift = on_the_hour(start).until(on_the_hour(end)) else panic("a shift has different ends")
   ArcSet.of(day, [shift])
 }
+
+fn on_the_hour(hour: Int) -> Position { day.at(hour.floor_mod(24) * 60) }
 
 fn describe(times: ArcSet) -> Text {
   if times.is_empty() { return "never" }

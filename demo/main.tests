@@ -47,6 +47,11 @@ test shift {
   22, 6  => (480, "from 22:00 until 06:00")
 }
 
+test "a shift's hours may be at the edges of an Int" {
+  expect shift(Int.min_value(), Int.max_value()) == (1440, "all day")
+  expect shift(Int.max_value() - 1, Int.max_value()) == (60, "from 06:00 until 07:00")
+}
+
 test "a shift that doesn't end after it starts needs two different times of day" {
   sim.allow_panics(3)
   expect tasks.isolated(() => hours(9, 9)) fails _
