@@ -22,6 +22,13 @@ test "an arc runs from one tick up to the full circle" {
   expect circle.at(5).through(circle.at(4)).size() == Int.max_value()
 }
 
+test "an arc's ends are positions, so any laps between their numbers are lost" {
+  expect "{arc(-180, 180)}" == "180 through 180" and arc(-180, 180).size() == 1
+  expect arc(-180, 180).clamp(compass.at(10)).tick == 180
+  expect arc(0, 360).size() == 1 and arc(-200, 200).size() == 41
+  expect compass.at(0).until(compass.at(400)) == arc(0, 39)
+}
+
 test "full arcs with different ends differ, though their sets don't" {
   expect arc(5, 4) != arc(0, 359)
   expect ArcSet.of(compass, [arc(5, 4)]) == ArcSet.of(compass, [arc(0, 359)])
