@@ -20,6 +20,7 @@
 14. Loading never stops the program, whatever the numbers, and gives none only for a number that's out of range.
 15. A set that I save loads again as the same set.
 16. In the tour, a shift that ends after it starts holds as many minutes as it lasts, up to the whole day, and is never refused for being long.
+17. An arc that I make from a low and a high limit, as README.md shows, holds exactly the positions of the numbers from the one through the other.
 
 ## Other rules
 - An arc is a run of ticks, and not a stretch of a continuous circle. So 350 through 10 holds 21 ticks, and no tick is in both a set and its complement.

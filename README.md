@@ -52,6 +52,27 @@ A `Position` is a place on a circle, and a `Turn` is a signed number of ticks, s
 
 An `Arc` is the ticks from its `.first` position forward to its `.last`, with both of those. It's never empty.
 
+**An arc's ends are positions, so any whole laps between their numbers are lost,** with no warning. On a circle of 360, `at(-180).through(at(180))` is one tick, and clamps every heading to 180. So is 0 through 360, and -200 through 200 is 41 ticks. `until` loses laps too. To make an arc from a low and a high limit in plain numbers, with both included, copy `between`. Limits that span a lap or more then allow every position.
+
+```stet
+import geometry/arcs { Arc, Circle, Turn }
+
+// Returns the positions of the numbers from `low` through `high`.
+pub fn between(circle: Circle, low: Int, high: Int) -> Arc {
+  require low <= high, "the low limit is above the high one"
+
+  first = circle.at(low)
+  spans_a_lap = i128(high) - low >= circle.period  // An Int could overflow here.
+  first.through(if spans_a_lap { first.rotated(Turn(-1)) } else { circle.at(high) })
+}
+
+fn main() {
+  compass = Circle(360)
+  Console.print("{between(compass, -180, 180).clamp(compass.at(10)).tick}")  // 10
+  Console.print("{between(compass, -30, 30).clamp(compass.at(90)).tick}")    // 30
+}
+```
+
 | Arc | What it returns |
 |-|-|
 | `first.through(last)` | The arc with both ends. `a.through(a)` is one tick. |
@@ -121,8 +142,9 @@ These hold for every period and every turn.
 - Loading pairs never panics, whatever their numbers are. It gives none if a number is out of range. Otherwise the set holds exactly the positions on the pairs. Their order and any repeats make no difference.
 - A set that's saved loads again on its circle as the same set, even if it's empty or full. Pairs don't record the period, so it's up to you to use that circle. Loading them on another can give a different set, with no warning.
 - In the tour, a shift that ends after it starts is never refused, and holds exactly the times of day that it passes. So one of 24 hours or more is all day.
+- `between`, as it's shown above, accepts any low limit that isn't above the high one. Its arc holds exactly the positions of the numbers from the one through the other.
 
-Each call's claims are at the top of its function. proved.stet has the laws that relate several calls, and valid_calls.stet and refused_calls.stet have what's accepted and what's refused. Those two name each call, so a new call has to be added to them.
+Each call's claims are at the top of its function. proved.stet has the laws that relate several calls, and valid_calls.stet and refused_calls.stet have what's accepted and what's refused. Those two name each call, so a new call has to be added to them. The claims on `between` are in demo/limits_proved.stet.
 
 ## What's only tested
 - That mixing up positions, turns and Ints, such as counts, doesn't compile. The compiler enforces it, and test/misuse.sh tries a list of such mistakes, to notice if the types are loosened.
@@ -131,3 +153,4 @@ Each call's claims are at the top of its function. proved.stet has the laws that
 - What's printed, by generated arcs, every set on circles of up to 8 ticks, and some sets of up to 1,000 arcs.
 - That `==` tells apart sets of different circles, and full arcs with different ends, by examples.
 - The tour's shifts that don't end after they start, and what the tour prints, by examples.
+- That `between` is shown here just as it's proved, and that its example prints what the comments say.

@@ -1,3 +1,7 @@
+import system { FakeStdout }
+
+const readme: [u8] = embed "../README.md"
+const program: [u8] = embed "limits.stet"
 const compass = Circle(360)
 
 test "limits that span a lap or more allow every heading" {
@@ -12,4 +16,23 @@ test "limits of less than a lap allow both ends, and what's between them" {
   expect between(compass, 0, 358).size() == 359
   expect not between(compass, 0, 358).contains(compass.at(359))
   expect between(compass, 5, 5).size() == 1 and between(compass, 5, 5).contains(compass.at(5))
+}
+
+test "limits may be at the edges of an Int" {
+  largest = Circle(Int.max_value())
+  expect between(compass, Int.min_value(), Int.max_value()).size() == 360
+  expect between(largest, Int.min_value(), Int.max_value()).size() == Int.max_value()
+  expect between(largest, 2, Int.max_value()).size() == Int.max_value() - 1
+}
+
+test "README.md shows this very program, with the import that a user writes" {
+  shown = program.utf8_lossy().replace("import arcs", "import geometry/arcs")
+  expect readme.contains("```stet\n{shown}```\n")
+}
+
+test "the program prints what its comments say" {
+  var stdout = FakeStdout.new()
+  with Console = edit stdout { main() }
+
+  expect stdout.out.utf8_lossy().lines() == ["10", "30"]
 }

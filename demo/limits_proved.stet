@@ -11,6 +11,12 @@ pub proof fn the_arc_holds_just_the_numbers_between(circle: Circle, low: Int, hi
   claim every tick in 0..circle.period {
     arc.holds(tick) == any number in low..=high { number.floor_mod(circle.period) == tick }
   }
+
+  // The first number from `low` up that lands on a tick is less than a lap above it.
+  prove every tick in 0..circle.period {
+    spec first = low + (tick - low).floor_mod(circle.period)
+    first.floor_mod(circle.period) == tick and arc.holds(tick) == (first <= high)
+  }
 }
 
 pub fn any_limits_in_order(circle: Circle, low: Int, high: Int) {
