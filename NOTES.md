@@ -4,7 +4,7 @@
 - **How is the full circle saved?** As (0, period), such as (0, 1440). The ticket on saving says that an end is the tick just after the arc's last, which would make it (0, 0). But that pair holds nothing, so a shop that never closes would load as one that never opens, against rule 6. The rule wins, for this one set. Every other set that stops at midnight has an end of 0, as the ticket says.
 
 ## Rules that must always hold
-1. No answer is wrong because it crosses zero, or because the period or a turn is huge. Arithmetic that takes a turn outside an Int stops, and never wraps.
+1. No answer is wrong because it crosses zero, or because the period or a turn is huge. Ordinary arithmetic on turns stops when it overflows an Int, and a turn wraps only if I write a wrapping operator, such as `+%`.
 2. A turn to a position lands on it, in the direction that I asked for, and no turn is shorter than the shortest.
 3. Interpolating never leaves the way that I chose, and clamping gives the nearest position on the arc.
 4. A set that's joined, intersected, complemented, rotated or widened holds exactly the positions that it should.

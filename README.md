@@ -40,7 +40,7 @@ demo/main.stet is a longer tour, with hues, working hours in two time zones, and
 ## The calls
 A `Circle` is a ring of whole ticks, and its period is any Int from 1 up. Pick a tick that's as fine as you need, such as `Circle(360_000)` for thousandths of a degree. *Forward* is the way that the ticks' numbers grow.
 
-A `Position` is a place on a circle, and a `Turn` is a signed number of ticks, so one can't be passed for the other. Nor does an Int such as a `.tick` pass for a turn. A literal does, and so does a constant with no type, so write `const east: Int = 90`. Convert with `Turn(ticks)` and `Int(turn)`. Turns can be added, negated and scaled, and they don't wrap, so the answer has to fit in an Int (see [Checked at run time](#checked-at-run-time)).
+A `Position` is a place on a circle, and a `Turn` is a signed number of ticks, so one can't be passed for the other. Nor does an Int such as a `.tick` pass for a turn. A literal does, and so does a constant with no type, so write `const east: Int = 90`. Convert with `Turn(ticks)` and `Int(turn)`. Turns can be added, negated and scaled, and aren't reduced to a lap. Ordinary arithmetic on them panics if it overflows an Int, and a turn wraps only if you write a wrapping operator, such as `+%` (see [Checked at run time](#checked-at-run-time)).
 
 | Position | What it returns |
 |-|-|
@@ -119,7 +119,7 @@ A call panics if it mixes circles of different periods, or is given a period bel
 
 `Arc.covering` and `ArcSet.of` check every item's circle, so `stet check` may warn your program of a `slow-guard`. It's one pass over a list that gets sorted anyway, so write `// allow(slow-guard): why` above your function.
 
-Arithmetic on turns is Int arithmetic in your own code, and the proofs below stop short of it. Adding, subtracting, negating or scaling panics if the answer doesn't fit in an Int, as when you add two turns of nearly a lap on the largest circle. `position.rotated(a).rotated(b)` is safe even where `a + b` isn't.
+Arithmetic on turns is Int arithmetic in your own code, and the proofs below stop short of it. With the ordinary operators, adding, subtracting, negating or scaling panics if the answer doesn't fit in an Int, as when you add two turns of nearly a lap on the largest circle. `position.rotated(a).rotated(b)` is safe even where `a + b` isn't. Stet's wrapping operators, `+%`, `-%`, `*%` and `<<%`, wrap at the edges of an Int and not at the period, so `Turn(Int.max_value()) +% Turn(1)` is the lowest turn.
 
 ## What's proved
 These hold for every period and every turn.
@@ -148,7 +148,7 @@ Each call's claims are at the top of its function. proved.stet has the laws that
 
 ## What's only tested
 - That mixing up positions, turns and Ints, such as counts, doesn't compile. The compiler enforces it, and test/misuse.sh tries a list of such mistakes, to notice if the types are loosened.
-- That arithmetic on turns doesn't wrap, and panics when it overflows, by examples.
+- That ordinary arithmetic on turns panics when it overflows, and that the wrapping operators wrap, by examples.
 - What calls cost, by tests on huge circles and 100,000 arcs. They time out if a call visits each tick or lap, or compares every pair, or if `contains`, `nearest_inside` or `nearest_outside` scans its set. A smaller slowdown would pass.
 - What's printed, by generated arcs, every set on circles of up to 8 ticks, and some sets of up to 1,000 arcs.
 - That `==` tells apart sets of different circles, and full arcs with different ends, by examples.

@@ -12,9 +12,9 @@ pub type Position { pub readonly circle: Circle, pub readonly tick: Int }
 
 Position is Equal
 
-// A signed number of ticks, which is positive for a forward turn. It belongs to no circle and
-// doesn't wrap, so two laps are a different turn from none. Arithmetic that overflows an Int
-// panics.
+// A signed number of ticks, which is positive for a forward turn. It belongs to no circle, so two
+// laps are a different turn from none. Ordinary arithmetic that overflows an Int panics, and a turn
+// wraps only with a wrapping operator, such as `+%`.
 pub type Turn = distinct Int
 
 // Which way to go around. At exactly half a lap, `shortest` goes forward.

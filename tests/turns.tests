@@ -11,7 +11,7 @@ test "turns are added, negated and scaled without wrapping" {
   expect turn * 18 == Turn(6120)
 }
 
-test "arithmetic that takes a turn outside an Int panics, and doesn't wrap" {
+test "ordinary arithmetic that takes a turn outside an Int panics" {
   sim.allow_panics(4)
   circle = Circle(Int.max_value())
   nearly_a_lap = circle.at(0).turn_to(circle.at(-1), :forward)
@@ -28,4 +28,17 @@ test "turns that are too large to add can be made one after the other" {
   circle = Circle(Int.max_value())
   nearly_a_lap = circle.at(0).turn_to(circle.at(-1), :forward)
   expect circle.at(0).rotated(nearly_a_lap).rotated(nearly_a_lap) == circle.at(-2)
+}
+
+test "a turn wraps only with a wrapping operator" {
+  sim.allow_panics(3)
+  largest = Turn(Int.max_value())
+  lowest = Turn(Int.min_value())
+  expect tasks.isolated(() => largest + Turn(1)) fails _
+  expect tasks.isolated(() => largest << 1) fails _
+  expect tasks.isolated(() => lowest / -1) fails _
+
+  expect largest +% Turn(1) == lowest
+  expect lowest -% Turn(1) == largest
+  expect largest *% 2 == Turn(-2) and largest <<% 1 == Turn(-2)
 }
