@@ -1,8 +1,5 @@
 # Notes
 
-## Open questions
-- **How is the full circle saved?** As (0, period), such as (0, 1440). The ticket on saving says that an end is the tick just after the arc's last, which would make it (0, 0). But that pair holds nothing, so a shop that never closes would load as one that never opens, against rule 6. The rule wins, for this one set. Every other set that stops at midnight has an end of 0, as the ticket says.
-
 ## Rules that must always hold
 1. No answer is wrong because it crosses zero, or because the period or a turn is huge. Ordinary arithmetic on turns stops when it overflows an Int, and a turn wraps only if I write a wrapping operator, such as `+%`.
 2. A turn to a position lands on it, in the direction that I asked for, and no turn is shorter than the shortest.
@@ -21,6 +18,7 @@
 15. A set that I save loads again as the same set.
 16. In the tour, a shift that ends after it starts holds as many minutes as it lasts, up to the whole day, and is never refused for being long.
 17. An arc that I make from a low and a high limit, as README.md shows, holds exactly the positions of the numbers from the one through the other.
+18. The full circle saves as (0, period), such as (0, 1440), since (0, 0) holds nothing. Every other set that stops at midnight has an end of 0.
 
 ## Other rules
 - An arc is a run of ticks, and not a stretch of a continuous circle. So 350 through 10 holds 21 ticks, and no tick is in both a set and its complement.
