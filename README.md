@@ -50,7 +50,7 @@ A `Position` is a place on a circle, and a `Turn` is a signed number of ticks, s
 | `distance_to(other)` | The ticks between the two, the short way around. |
 | `interpolate(target, direction, step, steps)` | The position that's `step / steps` of the way there, to the nearest tick. Halfway between two ticks, it takes the forward one. |
 
-An `Arc` is the ticks from its `.first` position forward to its `.last`, with both of those. It's never empty.
+An `Arc` is the ticks from its `.first` position forward to its `.last`, with both of those. So on a circle of 360, 350 through 10 holds 21 ticks. An arc is never empty.
 
 **An arc's ends are positions, so any whole laps between their numbers are lost,** with no warning. On a circle of 360, `at(-180).through(at(180))` is one tick, and clamps every heading to 180. So is 0 through 360, and -200 through 200 is 41 ticks. `until` loses laps too. To make an arc from a low and a high limit in plain numbers, with both included, copy `between`. Limits that span a lap or more then allow every position.
 
@@ -81,7 +81,7 @@ fn main() {
 | `clamp(position)` | The nearest position on the arc. If both ends are as near, that's `first`. |
 | `contains(position)`, `size()`, `end()` | Whether it holds a position, how many ticks it holds, and the position just after `last`. |
 
-An `ArcSet` is any set of a circle's positions. Two sets are `==` if they hold the same ones.
+An `ArcSet` is any set of a circle's positions. Two sets are `==` if they hold the same ones. A set holds whole ticks, so no tick is in both a set and its complement.
 
 | ArcSet | What it returns |
 |-|-|
