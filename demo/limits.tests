@@ -1,8 +1,8 @@
 import system { FakeStdout }
+import /test/helpers { compass }
 
 const readme: [u8] = embed "../README.md"
 const program: [u8] = embed "limits.stet"
-const compass = Circle(360)
 
 test "limits that span a lap or more allow every heading" {
   (low, high) = each((-180, 180), (0, 360), (-200, 200), (-180, 179))

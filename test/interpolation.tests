@@ -1,8 +1,7 @@
 import arcs { Circle, Direction }
 import sim
 import tasks
-
-const compass = Circle(360)
+import ./helpers { compass, most }
 
 fn quarters(start: Int, target: Int, direction: Direction) -> List<Int> {
   List.filled_by(5, step => {
@@ -40,7 +39,6 @@ test "the way back visits the same ticks" {
 }
 
 test "the largest period and fraction stay exact" {
-  most = Int.max_value()
   circle = Circle(most)
   expect circle.at(0).interpolate(circle.at(-1), :forward, most - 1, most).tick == most - 2
   expect circle.at(-1).interpolate(circle.at(0), :backward, most - 1, most).tick == 1

@@ -211,9 +211,9 @@ fn walk_off(model: [Bool], start: Int, count: Int) -> Turn? {
 test "a count is used up where a walk uses it up, over several laps each way" {
   for model in models_to_search() {
     set = set_of(model)
-    most = 3 * model.count(held => held) + 1
+    highest_count = 3 * model.count(held => held) + 1
     for tick in 0..model.size {
-      for count in -most..=most {
+      for count in -highest_count..=highest_count {
         expect set.turn_to_use_up(set.circle.at(tick), count) == walk_off(model, tick, count)
       }
     }

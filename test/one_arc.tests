@@ -1,8 +1,7 @@
 import arcs { Arc, ArcSet, Circle, Period }
 import sim
 import tasks
-
-const compass = Circle(360)
+import ./helpers { compass, most }
 
 fn arc(first: Int, last: Int) -> Arc { compass.at(first).through(compass.at(last)) }
 
@@ -18,8 +17,8 @@ test "an arc runs from one tick up to the full circle" {
   expect arc(5, 5).size() == 1
   expect arc(5, 4).size() == 360
 
-  circle = Circle(Int.max_value())
-  expect circle.at(5).through(circle.at(4)).size() == Int.max_value()
+  circle = Circle(most)
+  expect circle.at(5).through(circle.at(4)).size() == most
 }
 
 test "an arc's ends are positions, so any laps between their numbers are lost" {

@@ -1,14 +1,5 @@
 import arcs { ArcSet, Circle, Period }
-
-const day = Circle(1440)
-const most = Int.max_value()
-const least = Int.min_value()
-
-// Makes a set from the first and last of each arc.
-fn set_on(period: Period, ends: [(Int, Int)]) -> ArcSet {
-  circle = Circle(period)
-  ArcSet.of(circle, ends.map(((first, last)) => circle.at(first).through(circle.at(last))))
-}
+import ./helpers { day, least, most, set_on }
 
 fn saved(period: Period, ends: [(Int, Int)]) -> List<(Int, Int)> { set_on(period, ends).pairs() }
 

@@ -1,14 +1,13 @@
 import arcs { Circle, Direction, Period, Turn }
 import sim
 import tasks
-
-const compass = Circle(360)
+import ./helpers { compass, least, most }
 
 test "any number of ticks is a position" {
   expect compass.at(360).tick == 0
   expect compass.at(-10).tick == 350
   expect compass.at(725) == compass.at(5)
-  expect Circle(1).at(Int.min_value()).tick == 0
+  expect Circle(1).at(least).tick == 0
 }
 
 test "positions can be keys, and those of different circles are different" {
@@ -39,11 +38,11 @@ test "staying put is never a whole lap" {
 }
 
 test "the largest period and turns don't overflow" {
-  circle = Circle(Int.max_value())
+  circle = Circle(most)
   last = circle.at(-1)
-  expect last.rotated(Turn(Int.max_value() - 1)) == circle.at(-2)
-  expect last.rotated(Turn(Int.min_value())) == circle.at(-2)
-  expect circle.at(0).turn_to(last, :forward) == Turn(Int.max_value() - 1)
+  expect last.rotated(Turn(most - 1)) == circle.at(-2)
+  expect last.rotated(Turn(least)) == circle.at(-2)
+  expect circle.at(0).turn_to(last, :forward) == Turn(most - 1)
   expect circle.at(0).turn_to(last, :shortest) == Turn(-1)
 }
 

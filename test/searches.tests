@@ -1,17 +1,7 @@
 import arcs { ArcSet, Circle, Direction, Period, Turn }
 import sim
 import tasks
-
-const compass = Circle(360)
-const day = Circle(1440)
-const most = Int.max_value()
-const least = Int.min_value()
-
-// Makes a set from the first and last of each arc.
-fn set_on(period: Period, ends: [(Int, Int)]) -> ArcSet {
-  circle = Circle(period)
-  ArcSet.of(circle, ends.map(((first, last)) => circle.at(first).through(circle.at(last))))
-}
+import ./helpers { compass, day, least, most, set_on }
 
 fn channels() -> ArcSet { set_on(360, [(350, 10), (90, 120)]) }
 

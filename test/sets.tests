@@ -1,13 +1,9 @@
 import arcs { ArcSet, Circle, Period, Turn }
 import sim
 import tasks
+import ./helpers { compass, least, most, set_on }
 
-const compass = Circle(360)
-
-// Makes a set of compass headings from the first and last of each arc.
-fn headings(ends: [(Int, Int)]) -> ArcSet {
-  ArcSet.of(compass, ends.map(((first, last)) => compass.at(first).through(compass.at(last))))
-}
+fn headings(ends: [(Int, Int)]) -> ArcSet { set_on(compass.period, ends) }
 
 test "a set holds what's on any of its arcs" {
   set = headings([(350, 10), (90, 90)])
@@ -27,7 +23,7 @@ test "sets of different circles are never equal" {
 }
 
 test "the empty set and the full circle are never confused" {
-  circle = Circle(each(1, 2, 360, Int.max_value()))
+  circle = Circle(each(1, 2, 360, most))
   empty = ArcSet.empty(circle)
   full = ArcSet.full(circle)
   expect empty != full
@@ -56,7 +52,7 @@ test "the full circle is one arc, and the empty set is none" {
 test "a set's size counts each tick once" {
   expect headings([(350, 10), (5, 19), (90, 90)]).size() == 31
   expect ArcSet.empty(compass).size() == 0
-  expect ArcSet.full(Circle(Int.max_value())).size() == Int.max_value()
+  expect ArcSet.full(Circle(most)).size() == most
 }
 
 test "sets are joined, intersected and subtracted across zero" {
@@ -71,11 +67,6 @@ test "sets are joined, intersected and subtracted across zero" {
 test "rotating carries arcs across zero, and mends the cut there" {
   expect headings([(340, 355)]).rotated(Turn(10)) == headings([(350, 5)])
   expect headings([(350, 10)]).rotated(Turn(-90 - 720)) == headings([(260, 280)])
-}
-
-fn set_on(period: Period, ends: [(Int, Int)]) -> ArcSet {
-  circle = Circle(period)
-  ArcSet.of(circle, ends.map(((first, last)) => circle.at(first).through(circle.at(last))))
 }
 
 test "rotating and intersecting can be done in either order" (
@@ -97,15 +88,14 @@ test "widening reaches across zero, and merges arcs that meet" {
 
 test "widening stops at the full circle, and leaves the empty set empty" {
   expect headings([(0, 0)]).widened(179).complement() == headings([(180, 180)])
-  expect headings([(0, 0)]).widened(each(180, 361, Int.max_value())).is_full()
-  expect ArcSet.empty(compass).widened(Int.max_value()).is_empty()
+  expect headings([(0, 0)]).widened(each(180, 361, most)).is_full()
+  expect ArcSet.empty(compass).widened(most).is_empty()
 }
 
 test "the largest period can be widened and rotated" {
-  most = Int.max_value()
   expect set_on(most, [(-2, -2)]).widened(5) == set_on(most, [(-7, 3)])
   expect set_on(most, [(-2, -2)]).widened(most).is_full()
-  expect set_on(most, [(-2, 3)]).rotated(Turn(Int.min_value())) == set_on(most, [(-3, 2)])
+  expect set_on(most, [(-2, 3)]).rotated(Turn(least)) == set_on(most, [(-3, 2)])
 }
 
 test "a negative margin is refused" {

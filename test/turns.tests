@@ -1,9 +1,9 @@
 import arcs { Circle, Turn }
 import sim
 import tasks
+import ./helpers { compass, least, most }
 
 test "turns are added, negated and scaled without wrapping" {
-  compass = Circle(360)
   turn = compass.at(10).turn_to(compass.at(350), :forward)
   expect turn + turn == Turn(680)
   expect turn - Turn(700) == Turn(-360)
@@ -13,10 +13,10 @@ test "turns are added, negated and scaled without wrapping" {
 
 test "ordinary arithmetic that takes a turn outside an Int panics" {
   sim.allow_panics(4)
-  circle = Circle(Int.max_value())
+  circle = Circle(most)
   nearly_a_lap = circle.at(0).turn_to(circle.at(-1), :forward)
   lowest = -nearly_a_lap - Turn(2)
-  expect nearly_a_lap + Turn(1) == Turn(Int.max_value()) and lowest == Turn(Int.min_value())
+  expect nearly_a_lap + Turn(1) == Turn(most) and lowest == Turn(least)
 
   expect tasks.isolated(() => nearly_a_lap + nearly_a_lap) fails _
   expect tasks.isolated(() => lowest - nearly_a_lap) fails _
@@ -25,15 +25,15 @@ test "ordinary arithmetic that takes a turn outside an Int panics" {
 }
 
 test "turns that are too large to add can be made one after the other" {
-  circle = Circle(Int.max_value())
+  circle = Circle(most)
   nearly_a_lap = circle.at(0).turn_to(circle.at(-1), :forward)
   expect circle.at(0).rotated(nearly_a_lap).rotated(nearly_a_lap) == circle.at(-2)
 }
 
 test "a turn wraps only with a wrapping operator" {
   sim.allow_panics(3)
-  largest = Turn(Int.max_value())
-  lowest = Turn(Int.min_value())
+  largest = Turn(most)
+  lowest = Turn(least)
   expect tasks.isolated(() => largest + Turn(1)) fails _
   expect tasks.isolated(() => largest << 1) fails _
   expect tasks.isolated(() => lowest / -1) fails _
