@@ -1,39 +1,74 @@
-import arcs { Arc, ArcSet, Circle, Turn }
+// Work that's quadratic in the number of arcs, or that visits each tick, would time out here. Each
+// test is about one job, so that a timeout says which was slow.
+import arcs { Arc, ArcSet, Circle, Position, Turn }
 
-// Work that's quadratic in the number of arcs, or that visits each tick, would time out here.
-test "many arcs on a huge circle" {
-  count = 100_000
-  pitch = 4_000_000_000_000
-  circle = Circle(count * pitch)
+const tooth_count = 100_000
+const pitch = 4_000_000_000_000
+const huge = Circle(tooth_count * pitch)
 
-  // These are evenly spaced, but out of order.
-  starts = List.filled_by(count, i => circle.at(i * 7919 % count * pitch))
-  comb = ArcSet.of(circle, starts.map(start => start.through(start.rotated(Turn(pitch / 2 - 1)))))
-  expect comb.arcs().size == count and comb.size() == circle.period / 2
-  expect starts.all(start => comb.contains(start))
-
-  shifted = comb.rotated(Turn(-pitch / 2))
-  expect shifted == comb.complement()
-  expect comb.union(shifted).is_full() and comb.intersection(shifted).is_empty()
-  expect comb.difference(shifted) == comb and comb.difference(comb).is_empty()
-  expect comb.widened(pitch / 4 - 1).complement().size() == 2 * count
-  expect Arc.covering(starts) == circle.at(0).through(circle.at(-pitch))
-  expect "{comb}".count(", ") == count - 1
-  expect comb.pairs() == List.filled_by(count, i => (i * pitch, i * pitch + pitch / 2))
-  expect ArcSet.of_pairs(circle, starts.map(start => (start.tick, start.tick + pitch / 2))) == comb
-
-  // Only the furthest tooth is long enough for this slot.
-  long = circle.at(-pitch).through(circle.at(-pitch / 2))
-  uneven = comb.union(ArcSet.of(circle, [long]))
-  expect uneven.nearest_slot(circle.at(0), :forward, long.size()) == long
-
-  // These counts run out in the furthest tooth, after ten whole laps.
-  far = 11 * circle.period - pitch / 2
-  expect comb.turn_to_use_up(circle.at(0), 11 * comb.size()) == Turn(far)
-  expect comb.turn_to_use_up(circle.at(-pitch / 2), -11 * comb.size()) == Turn(-far)
+// These are evenly spaced, but out of order.
+fn tooth_starts() -> List<Position> {
+  List.filled_by(tooth_count, i => huge.at(i * 7919 % tooth_count * pitch))
 }
 
-// A scan is quick enough to pass the test above, so this one makes many more lookups.
+// Each tooth is half a pitch long, and so is each gap.
+fn huge_comb() -> ArcSet {
+  ArcSet.of(huge, tooth_starts().map(start => start.through(start.rotated(Turn(pitch / 2 - 1)))))
+}
+
+test "making a set of many arcs" {
+  comb = huge_comb()
+  expect comb.arcs().size == tooth_count and comb.size() == huge.period / 2
+  expect tooth_starts().all(start => comb.contains(start))
+}
+
+test "rotating and complementing many arcs" {
+  comb = huge_comb()
+  expect comb.rotated(Turn(-pitch / 2)) == comb.complement()
+}
+
+test "combining sets of many arcs" {
+  comb = huge_comb()
+  shifted = comb.rotated(Turn(-pitch / 2))
+  expect comb.union(shifted).is_full() and comb.intersection(shifted).is_empty()
+  expect comb.difference(shifted) == comb and comb.difference(comb).is_empty()
+}
+
+test "widening many arcs" {
+  expect huge_comb().widened(pitch / 4 - 1).complement().size() == 2 * tooth_count
+}
+
+test "covering many positions" {
+  expect Arc.covering(tooth_starts()) == huge.at(0).through(huge.at(-pitch))
+}
+
+test "printing many arcs" { expect "{huge_comb()}".count(", ") == tooth_count - 1 }
+
+test "saving many pairs" {
+  expect huge_comb().pairs() == List.filled_by(tooth_count, i => (i * pitch, i * pitch + pitch / 2))
+}
+
+test "loading many pairs" {
+  pairs = tooth_starts().map(start => (start.tick, start.tick + pitch / 2))
+  expect ArcSet.of_pairs(huge, pairs) == huge_comb()
+}
+
+test "finding a slot among many arcs" {
+  // Only the furthest tooth is long enough for this slot.
+  long = huge.at(-pitch).through(huge.at(-pitch / 2))
+  uneven = huge_comb().union(ArcSet.of(huge, [long]))
+  expect uneven.nearest_slot(huge.at(0), :forward, long.size()) == long
+}
+
+test "using up a count over many arcs" {
+  // These counts run out in the furthest tooth, after ten whole laps.
+  comb = huge_comb()
+  far = 11 * huge.period - pitch / 2
+  expect comb.turn_to_use_up(huge.at(0), 11 * comb.size()) == Turn(far)
+  expect comb.turn_to_use_up(huge.at(-pitch / 2), -11 * comb.size()) == Turn(-far)
+}
+
+// A scan is quick enough to pass the tests above, so this one makes many more lookups.
 test "a lookup doesn't scan the set" {
   circle = Circle(2_000_000)
   teeth = List.filled_by(100_000, i => circle.at(i * 20))
