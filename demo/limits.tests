@@ -1,4 +1,6 @@
+import sim
 import system { FakeStdout }
+import tasks
 import /test/helpers { compass }
 
 const readme: [u8] = embed "../README.md"
@@ -16,6 +18,17 @@ test "limits of less than a lap allow both ends, and what's between them" {
   expect between(compass, 0, 358).size() == 359
   expect not between(compass, 0, 358).contains(compass.at(359))
   expect between(compass, 5, 5).size() == 1 and between(compass, 5, 5).contains(compass.at(5))
+}
+
+test "the arc starts at the low limit, whichever lap that's in" {
+  expect "{between(compass, 710, 730)}" == "350 through 10"
+  expect between(compass, 710, 730).size() == 21
+  expect "{between(compass, -200, 200)}" == "160 through 159"
+}
+
+test "a low limit that's above the high one is refused" {
+  sim.allow_panics(1)
+  expect tasks.isolated(() => between(compass, 350, 10)) fails _
 }
 
 test "limits may be at the edges of an Int" {

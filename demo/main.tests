@@ -31,6 +31,12 @@ test "working hours can be a whole day, or end at midnight, or cross it" {
   expect describe(hours(22, 6)) == "from 22:00 until 06:00"
 }
 
+test "several arcs are described one after the other, and none as never" {
+  expect ArcSet.of_pairs(day, [(540, 720), (780, 1020)]).map(times => describe(times))
+    == "from 09:00 until 12:00 and from 13:00 until 17:00"
+  expect describe(hours(9, 17).intersection(hours(22, 6))) == "never"
+}
+
 fn shift(start: Int, end: Int) -> (Int, Text) {
   (hours(start, end).size(), describe(hours(start, end)))
 }
@@ -45,6 +51,8 @@ test shift {
   9, 32  => (1380, "from 09:00 until 08:00")
   22, 30 => (480, "from 22:00 until 06:00")
   22, 6  => (480, "from 22:00 until 06:00")
+  -2, 6  => (480, "from 22:00 until 06:00")
+  34, 9  => (1380, "from 10:00 until 09:00")
 }
 
 test "a shift's hours may be at the edges of an Int" {

@@ -15,6 +15,20 @@ test office_turn {
   600, -61  => Turn(-1021)
 }
 
+fn turn_with_a_lunch_break(start: Int, count: Int) -> Turn? {
+  ArcSet.of_pairs(day, [(540, 720), (780, 1020)])?.turn_to_use_up(day.at(start), count)
+}
+
+test turn_with_a_lunch_break {
+  690, 30   => Turn(30)
+  690, 31   => Turn(91)
+
+  // These start in the break.
+  750, -30  => Turn(-60)
+  750, 420  => Turn(1410)
+  750, -420 => Turn(-1410)
+}
+
 fn night_shift_turn(count: Int) -> Turn? {
   set_on(1440, [(1320, 359)]).turn_to_use_up(day.at(720), count)
 }

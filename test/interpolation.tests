@@ -1,4 +1,4 @@
-import arcs { Circle, Direction }
+import arcs { Circle, Direction, Turn }
 import sim
 import tasks
 import ./helpers { compass, most }
@@ -22,6 +22,15 @@ test quarters {
   // The middle step is halfway between two ticks.
   359, 0, :forward   => [359, 359, 0, 0, 0]
   0, 359, :backward  => [0, 0, 0, 359, 359]
+}
+
+test "on an odd period, the shortest way turns backward just past half a lap" {
+  week = Circle(7)
+  start = week.at(0)
+  (target, turn, halfway) = each((3, 3, 2), (4, -3, 6))
+  expect start.turn_to(week.at(target), :shortest) == Turn(turn)
+  expect start.interpolate(week.at(target), :shortest, 1, 2).tick == halfway
+  expect start.distance_to(week.at(target)) == 3
 }
 
 test "the way back visits the same ticks" {

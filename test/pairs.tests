@@ -43,6 +43,13 @@ test "pairs that meet at midnight save again as one" {
   expect ArcSet.of_pairs(day, [(1080, 1440), (0, 120)])?.pairs() == [(1080, 120)]
 }
 
+test "pairs don't record their period, so another circle reads them differently" {
+  pairs = saved(360, [(350, 10)])
+  expect pairs == [(350, 11)]
+  expect loaded(1440, pairs) == "350 through 10" and ArcSet.of_pairs(day, pairs)?.size() == 1101
+  expect loaded(24, pairs) == "none"
+}
+
 test "0 until the period is the full circle, and 0 until 0 is nothing" {
   circle = Circle(each(1, 2, 1440, most))
   expect ArcSet.of_pairs(circle, [(0, circle.period)]) == ArcSet.full(circle)

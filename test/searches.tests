@@ -73,6 +73,12 @@ test slot {
   91, :shortest, 32  => none
 }
 
+test "the nearest slot is measured to its first position, and a tie goes forward" {
+  set = set_on(360, [(10, 30), (90, 120)])
+  expect set.nearest_slot(compass.at(54), :shortest, 11) == compass.at(20).through(compass.at(30))
+  expect set.nearest_slot(compass.at(55), :shortest, 11) == compass.at(90).through(compass.at(100))
+}
+
 test "a slot on the full circle begins at the start, and is at most a lap" {
   start = compass.at(200)
   direction = each(Direction.all)
