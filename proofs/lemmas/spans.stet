@@ -1,0 +1,55 @@
+// The lemmas that the claims in spans.stet and its parts rest on.
+part of spans
+
+pub proof fn ends_follow_from_ticks(spans: [Span], limit: Int) {
+  about all_end_by(spans, limit)
+  claim if every tick: Int {
+    if holds(spans, tick) { tick < limit }
+  } {
+    all_end_by(spans, limit)
+  }
+
+  prove every span in spans { holds(spans, span.end - 1) }
+}
+
+// A run of the set's ticks adds its length to the count, and a gap adds nothing.
+pub proof fn runs_count_all_or_nothing(spans: [Span], low: Int, high: Int) {
+  require 0 <= low <= high
+
+  spec added = held_below(spans, high) - held_below(spans, low)
+  claim if every tick in low..high { holds(spans, tick) } { added == high - low }
+  claim if every tick in low..high { not holds(spans, tick) } { added == 0 }
+
+  decreases high - low
+
+  if low < high { runs_count_all_or_nothing(spans, low, high - 1) }
+}
+
+// A set has only one tidy list.
+pub proof fn same_ticks_same_spans(a: [Span], b: [Span]) {
+  require is_tidy(a), is_tidy(b), every tick: Int { holds(a, tick) == holds(b, tick) }
+  claim a == b
+  decreases a.size
+
+  prove if a.size > 0 { holds(a, a[0].start) and not holds(a, a[0].end) }
+  prove if b.size > 0 { holds(b, b[0].start) and not holds(b, b[0].end) }
+
+  if a.size > 0 { same_ticks_same_spans(a[1..], b[1..]) }
+}
+
+// Tidy spans don't overlap, so adding up their lengths counts each tick once.
+pub proof fn lengths_add_up_to_the_count(spans: [Span], limit: Int) {
+  require is_tidy(spans), all_end_by(spans, limit)
+  claim spans.sum(span => span.end - span.start)
+    == range_list(0, limit).count(tick => holds(spans, tick))
+  decreases spans.size
+
+  if spans.last() is some(last) {
+    earlier = spans[..spans.size - 1]
+    lengths_add_up_to_the_count(earlier, last.start)
+    count_same(range_list(0, last.start), tick => holds(earlier, tick), tick => holds(spans, tick))
+    prove range_list(last.start, last.end).count(tick => holds(spans, tick))
+      == last.end - last.start
+    prove range_list(last.end, limit).count(tick => holds(spans, tick)) == 0
+  }
+}

@@ -1,0 +1,28 @@
+// Finding where a tick falls, by binary search.
+part of spans
+
+pub fn contains(spans: [Span], tick: Int) -> Bool {
+  proved require is_tidy(spans)
+  claim result == holds(spans, tick)
+
+  started = spans.partition_point(span => span.start <= tick)
+  started > 0 and tick < spans[started - 1].end
+}
+
+// Returns the span that holds a tick, or else the gap that does. The last gap ends at `limit`.
+pub fn run_around(spans: [Span], tick: Int, limit: Int) -> Span {
+  require 0 <= tick < limit
+  proved require is_tidy(spans) and all_end_by(spans, limit)
+  claim result.holds(tick) and result.end <= limit
+  claim every other in result.start..result.end { holds(spans, other) == holds(spans, tick) }
+  claim result.start == 0 or holds(spans, result.start - 1) != holds(spans, tick)
+  claim result.end == limit or holds(spans, result.end) != holds(spans, tick)
+
+  started = spans.partition_point(span => span.start <= tick)
+  if started > 0 and tick < spans[started - 1].end { return spans[started - 1] }
+
+  Span {
+    start: if started > 0 { spans[started - 1].end } else { 0 },
+    end: if started < spans.size { spans[started].start } else { limit },
+  }
+}
