@@ -5,7 +5,7 @@ pub fn contains(spans: [Span], tick: Int) -> Bool {
   proved require is_tidy(spans)
   claim result == holds(spans, tick)
 
-  started = spans.partition_point(span => span.start <= tick)
+  started = started_by(spans, tick)
   started > 0 and tick < spans[started - 1].end
 }
 
@@ -18,7 +18,7 @@ pub fn run_around(spans: [Span], tick: Int, limit: Int) -> Span {
   claim result.start == 0 or holds(spans, result.start - 1) != holds(spans, tick)
   claim result.end == limit or holds(spans, result.end) != holds(spans, tick)
 
-  started = spans.partition_point(span => span.start <= tick)
+  started = started_by(spans, tick)
   if started > 0 and tick < spans[started - 1].end { return spans[started - 1] }
 
   Span {
@@ -26,3 +26,6 @@ pub fn run_around(spans: [Span], tick: Int, limit: Int) -> Span {
     end: if started < spans.size { spans[started].start } else { limit },
   }
 }
+
+// Returns how many spans start at or before a tick. Only the last of those can hold it.
+fn started_by(spans: [Span], tick: Int) -> Int { spans.partition_point(span => span.start <= tick) }
