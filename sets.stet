@@ -89,16 +89,10 @@ pub fn ArcSet.size(self) -> Int {
   claim 0 <= result <= @circle.period
   claim (result == 0) == @is_empty() and (result == @circle.period) == @is_full()
 
-  var total = 0
-  for at, span in @spans {
-    invariant if at == 0 { total == 0 } else { 0 < total <= @spans[at - 1].end }
-    invariant total == @spans[..at].sum(done => done.end - done.start)
-
-    total += span.end - span.start
-  }
-
-  proof spans.lengths_add_up_to_the_count(@spans, @circle.period)
-  total
+  // The period would give the same count, but with this constant the compiler drops the tests of
+  // each span against it. That's about twice as fast.
+  proof spans.runs_count_all_or_nothing(@spans, @circle.period, Int.max_value())
+  spans.count_below(@spans, Int.max_value())
 }
 
 // Returns the set as the fewest arcs, in the order of their first ticks. So a stretch that crosses

@@ -6,7 +6,8 @@ pub spec fn held_below(spans: [Span], limit: Int) -> Int {
   range_list(0, limit).count(tick => holds(spans, tick))
 }
 
-pub fn count_below(spans: [Span], limit: Int) -> Int {
+// It's inline so that a constant limit costs nothing, which `ArcSet.size` relies on.
+pub inline fn count_below(spans: [Span], limit: Int) -> Int {
   require limit >= 0
   proved require is_tidy(spans)
   claim result == held_below(spans, limit)

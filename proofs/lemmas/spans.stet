@@ -36,20 +36,3 @@ pub proof fn same_ticks_same_spans(a: [Span], b: [Span]) {
 
   if a.size > 0 { same_ticks_same_spans(a[1..], b[1..]) }
 }
-
-// Tidy spans don't overlap, so adding up their lengths counts each tick once.
-pub proof fn lengths_add_up_to_the_count(spans: [Span], limit: Int) {
-  require is_tidy(spans), all_end_by(spans, limit)
-  claim spans.sum(span => span.end - span.start)
-    == range_list(0, limit).count(tick => holds(spans, tick))
-  decreases spans.size
-
-  if spans.last() is some(last) {
-    earlier = spans[..spans.size - 1]
-    lengths_add_up_to_the_count(earlier, last.start)
-    count_same(range_list(0, last.start), tick => holds(earlier, tick), tick => holds(spans, tick))
-    prove range_list(last.start, last.end).count(tick => holds(spans, tick))
-      == last.end - last.start
-    prove range_list(last.end, limit).count(tick => holds(spans, tick)) == 0
-  }
-}
