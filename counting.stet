@@ -73,7 +73,7 @@ fn ArcSet.tick_of_rank(self, rank: i128) -> i128 {
 
   per_lap = @size()
   laps = rank.floor_div(per_lap)
-  tick = spans.tick_at(@spans, Int(rank.floor_mod(per_lap)), @circle.period)
+  tick = spans.tick_of_rank(@spans, Int(rank.floor_mod(per_lap)), @circle.period)
   laps * @circle.period + tick
 }
 
@@ -82,7 +82,7 @@ proof fn a_step_adds_its_tick(set: ArcSet, tick: Int) {
 
   period = set.circle.period
   within = tick.floor_mod(period)
-  spans.runs_count_all_or_nothing(set.spans, within, within + 1)
+  spans.only_held_ticks_count(set.spans, within, within + 1)
 }
 
 proof fn counting_is_a_change_of_rank(set: ArcSet, low: Int, high: Int) {

@@ -83,9 +83,9 @@ fn ArcSet.nearest_unlike(self, start: Position, direction: Direction) -> Positio
     }
   }
 
-  run = try @run_around(start)
-  ahead = run.end()
-  behind = run.first.rotated(Turn(-1))
+  around = try @stretch_or_gap_at(start)
+  ahead = around.end()
+  behind = around.first.rotated(Turn(-1))
   match direction {
     :forward => ahead
     :backward => behind
@@ -93,34 +93,37 @@ fn ArcSet.nearest_unlike(self, start: Position, direction: Direction) -> Positio
   }
 }
 
-// Returns the longest arc around a position that's all in the set or all outside it, or none if
-// that's the whole circle.
-fn ArcSet.run_around(self, position: Position) -> Arc? {
+// Returns the stretch that holds a position, or else the gap that does. Either may cross zero. It
+// returns none if that's the whole circle.
+fn ArcSet.stretch_or_gap_at(self, position: Position) -> Arc? {
   require @circle == position.circle
   claim every tick in 0..@circle.period {
     if result is none { @holds(tick) == @holds(position.tick) }
   }
 
-  claim if result is some(run) {
-    run.first.circle == @circle
-      and run.holds(position.tick)
-      and @holds(run.end().tick) != @holds(position.tick)
-      and @holds(run.first.rotated(Turn(-1)).tick) != @holds(position.tick)
+  claim if result is some(around) {
+    around.first.circle == @circle
+      and around.holds(position.tick)
+      and @holds(around.end().tick) != @holds(position.tick)
+      and @holds(around.first.rotated(Turn(-1)).tick) != @holds(position.tick)
       and every tick in 0..@circle.period {
-        if run.holds(tick) { @holds(tick) == @holds(position.tick) }
+        if around.holds(tick) { @holds(tick) == @holds(position.tick) }
       }
   }
 
   period = @circle.period
-  run = spans.run_around(@spans, position.tick, period)
-  if run.start == 0 and run.end == period { return none }
+  around = spans.span_or_gap_at(@spans, position.tick, period)
+  if around.start == 0 and around.end == period { return none }
 
-  // The spans are cut at zero, so a run that reaches the cut may go on from its other side.
-  var start = run.start, end = run.end
-  reaches_cut = run.start == 0 or run.end == period
+  // The spans are cut at zero, so what reaches the cut may go on from its other side.
+  var start = around.start, end = around.end
+  reaches_cut = around.start == 0 or around.end == period
   if reaches_cut and spans.contains(@spans, 0) == spans.contains(@spans, period - 1) {
-    if run.start == 0 { start = spans.run_around(@spans, period - 1, period).start }
-    if run.end == period { end = spans.run_around(@spans, 0, period).end }
+    if around.start == 0 {
+      start = spans.span_or_gap_at(@spans, period - 1, period).start
+    }
+
+    if around.end == period { end = spans.span_or_gap_at(@spans, 0, period).end }
   }
 
   @circle.at(start).through(@circle.at(end - 1))

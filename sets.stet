@@ -1,4 +1,7 @@
 // Sets of arcs.
+//
+// A stretch is a row of held ticks that can't be made longer, and a gap is such a row of ticks that
+// aren't held. A stretch is stored as one span, or as two if it crosses zero.
 part of arcs
 
 // Any set of a circle's positions, from none to all of them. Two sets on a circle are `==` if they
@@ -91,7 +94,7 @@ pub fn ArcSet.size(self) -> Int {
 
   // The period would give the same count, but with this constant the compiler drops the tests of
   // each span against it. That's about twice as fast.
-  proof spans.runs_count_all_or_nothing(@spans, @circle.period, Int.max_value())
+  proof spans.only_held_ticks_count(@spans, @circle.period, Int.max_value())
   spans.count_below(@spans, Int.max_value())
 }
 
@@ -169,8 +172,8 @@ pub fn ArcSet.rotated(self, turn: Turn) -> ArcSet {
     result.holds(tick) == @holds((tick - Int(turn)).floor_mod(@circle.period))
   }
 
-  step = Int(turn).floor_mod(@circle.period)
-  ArcSet { circle: @circle, spans: spans.rotated(@spans, step, @circle.period) }
+  offset = Int(turn).floor_mod(@circle.period)
+  ArcSet { circle: @circle, spans: spans.rotated(@spans, offset, @circle.period) }
 }
 
 // Returns every position that's within `margin` ticks of the set, on either side. The empty set

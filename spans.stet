@@ -3,6 +3,8 @@
 // A set is a tidy list of spans: they're in order, and there's a gap between each and the next. A
 // set has only one such list, so `==` on the lists compares the sets. This file defines those lists
 // and builds them, and each part does one job with them.
+//
+// In all of them, `period` is where the line ends, and a `cutoff` may be any number.
 
 part spans/lookup, spans/combining, spans/moving, spans/slots, spans/counting
 part proofs/lemmas/spans
@@ -22,12 +24,12 @@ pub spec fn is_tidy(spans: [Span]) -> Bool {
   }
 }
 
-pub spec fn all_start_by(spans: [Span], limit: Int) -> Bool {
-  every span in spans { span.start <= limit }
+pub spec fn all_start_by(spans: [Span], cutoff: Int) -> Bool {
+  every span in spans { span.start <= cutoff }
 }
 
-pub spec fn all_end_by(spans: [Span], limit: Int) -> Bool {
-  every span in spans { span.end <= limit }
+pub spec fn all_end_by(spans: [Span], cutoff: Int) -> Bool {
+  every span in spans { span.end <= cutoff }
 }
 
 // Adds a span that starts no earlier than the others, and merges it with the last if they touch.

@@ -53,12 +53,12 @@ pub fn intersection(a: [Span], b: [Span]) -> List<Span> {
   spans
 }
 
-// Returns the ticks from 0 up to just before `limit` that aren't in the set.
-pub fn gaps(spans: [Span], limit: Int) -> List<Span> {
-  proved require is_tidy(spans) and all_end_by(spans, limit)
+// Returns the ticks from 0 up to just before `period` that aren't in the set.
+pub fn gaps(spans: [Span], period: Int) -> List<Span> {
+  proved require is_tidy(spans) and all_end_by(spans, period)
   claim is_tidy(result)
   claim every tick: Int {
-    holds(result, tick) == (0 <= tick < limit and not holds(spans, tick))
+    holds(result, tick) == (0 <= tick < period and not holds(spans, tick))
   }
 
   var found = List<Span>(), start = 0
@@ -72,6 +72,6 @@ pub fn gaps(spans: [Span], limit: Int) -> List<Span> {
     start = span.end
   }
 
-  if start < limit { append(edit found, Span { start, end: limit }) }
+  if start < period { append(edit found, Span { start, end: period }) }
   found
 }

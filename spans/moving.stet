@@ -1,22 +1,22 @@
 // Rotating and widening, which carry ticks across the cut at zero.
 part of spans
 
-// Moves every tick up by `step`. Those that reach `period` come around again from 0.
-pub fn rotated(spans: [Span], step: Int, period: Int) -> List<Span> {
-  require 0 <= step < period
+// Moves every tick up by `offset`. Those that reach `period` come around again from 0.
+pub fn rotated(spans: [Span], offset: Int, period: Int) -> List<Span> {
+  require 0 <= offset < period
   proved require is_tidy(spans) and all_end_by(spans, period)
   claim is_tidy(result)
 
   claim every tick: Int {
     holds(result, tick)
       == (0 <= tick < period
-        and holds(spans, if tick < step { tick - step + period } else { tick - step }))
+        and holds(spans, if tick < offset { tick - offset + period } else { tick - offset }))
   }
 
-  room = period - step
+  room = period - offset
   var moved = List<Span>()
   append_moved(edit moved, spans, room, period, 0)
-  append_moved(edit moved, spans, 0, room, step)
+  append_moved(edit moved, spans, 0, room, offset)
   moved
 }
 

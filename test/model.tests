@@ -23,44 +23,43 @@ fn expect_same(set: ArcSet, model: [Bool]) {
   expect set.is_full() == not model.has(false)
 }
 
-// Checks that a set's arcs are its longest runs of ticks, in order, and that it prints and saves
-// as those.
-fn expect_runs(set: ArcSet, model: [Bool]) {
+// Checks that a set's arcs are its stretches, in order, and that it prints and saves as those.
+fn expect_stretches(set: ArcSet, model: [Bool]) {
   period = model.size
-  var runs = List<(Int, Int)>()
-  if not model.has(false) { runs.push((0, period)) }
+  var stretches = List<(Int, Int)>()
+  if not model.has(false) { stretches.push((0, period)) }
   for first in 0..period {
     if not model[first] or model[(first + period - 1) % period] { continue }
     var size = 1
     while model[(first + size) % period] { size += 1 }
-    runs.push((first, size))
+    stretches.push((first, size))
   }
 
-  expect set.arcs().map(arc => (arc.first.tick, arc.size())) == runs
+  expect set.arcs().map(arc => (arc.first.tick, arc.size())) == stretches
   expect ArcSet.of(set.circle, set.arcs()) == set
   expect ArcSet.of_pairs(set.circle, set.pairs()) == set
 
   if model.has(true) and model.has(false) {
-    printed = runs.map(((first, size)) => "{first} through {(first + size - 1) % period}")
+    printed = stretches.map(((first, size)) => "{first} through {(first + size - 1) % period}")
     expect "{set}" == printed.join(", ")
-    expect set.pairs() == runs.map(((first, size)) => (first, (first + size) % period))
+    expect set.pairs() == stretches.map(((first, size)) => (first, (first + size) % period))
   }
 }
 
-test "a set's arcs are its longest runs of ticks, in order" {
+test "a set's arcs are its stretches, in order" {
   for model in every_model(each(1..=8)) {
     expect_same(set_of(model), model)
-    expect_runs(set_of(model), model)
+    expect_stretches(set_of(model), model)
   }
 }
 
-// Has this many runs and as many gaps, of 1 to 3 ticks each. The first run is 3 ticks long, and
-// starts `shift` ticks before zero.
-fn striped_model(runs: Int, shift: Int) -> List<Bool> {
+// Has this many stretches and as many gaps, of 1 to 3 ticks each. The first stretch is 3 ticks
+// long, and starts `shift` ticks before zero.
+fn striped_model(stretches: Int, shift: Int) -> List<Bool> {
   var stripes = List<Bool>()
-  for run in 0..runs {
-    stripes.grow_by(3 - run % 3, true)
-    stripes.grow_by(1 + run / 2 % 3, false)
+  for stretch in 0..stretches {
+    stripes.grow_by(3 - stretch % 3, true)
+    stripes.grow_by(1 + stretch / 2 % 3, false)
   }
 
   stripes[shift..] + stripes[..shift]
@@ -69,7 +68,7 @@ fn striped_model(runs: Int, shift: Int) -> List<Bool> {
 test "a set of many arcs agrees with the model, wherever zero falls" {
   model = striped_model(each(1, 2, 8, 9, 10, 17, 33, 100, 257, 999, 1000), each(0..=3))
   expect_same(set_of(model), model)
-  expect_runs(set_of(model), model)
+  expect_stretches(set_of(model), model)
 }
 
 test "sets combine as their ticks do" {

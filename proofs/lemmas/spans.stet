@@ -1,19 +1,19 @@
 // The lemmas that the claims in spans.stet and its parts rest on.
 part of spans
 
-pub proof fn ends_follow_from_ticks(spans: [Span], limit: Int) {
-  about all_end_by(spans, limit)
+pub proof fn ends_follow_from_ticks(spans: [Span], cutoff: Int) {
+  about all_end_by(spans, cutoff)
   claim if every tick: Int {
-    if holds(spans, tick) { tick < limit }
+    if holds(spans, tick) { tick < cutoff }
   } {
-    all_end_by(spans, limit)
+    all_end_by(spans, cutoff)
   }
 
   prove every span in spans { holds(spans, span.end - 1) }
 }
 
-// A run of the set's ticks adds its length to the count, and a gap adds nothing.
-pub proof fn runs_count_all_or_nothing(spans: [Span], low: Int, high: Int) {
+// A row of held ticks adds its length to the count, and a gap adds nothing.
+pub proof fn only_held_ticks_count(spans: [Span], low: Int, high: Int) {
   require 0 <= low <= high
 
   spec added = held_below(spans, high) - held_below(spans, low)
@@ -22,7 +22,7 @@ pub proof fn runs_count_all_or_nothing(spans: [Span], low: Int, high: Int) {
 
   decreases high - low
 
-  if low < high { runs_count_all_or_nothing(spans, low, high - 1) }
+  if low < high { only_held_ticks_count(spans, low, high - 1) }
 }
 
 // A set has only one tidy list.
