@@ -8,6 +8,7 @@ pub module
 
 must not panic
 
+import ./proofs/laws  // No code uses these. Importing them ships them with the package.
 import ./spans { Span }
 
 part positions, one_arc, covering, sets, searches, counting, pairs

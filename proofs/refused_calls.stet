@@ -1,7 +1,7 @@
 // Proves that every mistake that README.md lists is refused. A claim is about the calls that
 // return, so each of these says that if the call returned, its arguments were valid. This file is
 // only here for its proofs, and users can't import it.
-import ./arcs { Arc, ArcSet, Circle, Direction, Position }
+import ../arcs { Arc, ArcSet, Circle, Direction, Position }
 
 pub fn circle_returned(period: Int) {
   claim period >= 1

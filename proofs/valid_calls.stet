@@ -1,7 +1,7 @@
 // Proves that every call that README.md allows is accepted, and returns. `must not panic` takes
 // each `require` as given, so it wouldn't notice one that asked too much. This file is only here
 // for its proofs, and users can't import it.
-import ./arcs { Arc, ArcSet, Circle, Direction, Position, Turn }
+import ../arcs { Arc, ArcSet, Circle, Direction, Position, Turn }
 
 pub fn any_period_from_1_and_any_ticks(period: Int, ticks: Int) {
   require period >= 1
