@@ -12,3 +12,4 @@ import ./proofs/laws  // No code uses these. Importing them ships them with the 
 import ./spans { Span }
 
 part positions, one_arc, covering, sets, searches, counting, pairs
+part proofs/lemmas/sets, proofs/lemmas/counting

@@ -196,10 +196,3 @@ pub fn ArcSet.widened(self, margin: Int) -> ArcSet {
 pub spec fn Circle.is_within(self, a: Int, b: Int, margin: Int) -> Bool {
   max(a - b, b - a) <= margin or @period - max(a - b, b - a) <= margin
 }
-
-pub proof fn sets_with_the_same_ticks_are_equal(a: ArcSet, b: ArcSet) {
-  require a.circle == b.circle, every tick in 0..a.circle.period { a.holds(tick) == b.holds(tick) }
-  claim a == b
-
-  spans.same_ticks_same_spans(a.spans, b.spans)
-}
