@@ -6,10 +6,10 @@ pub proof fn rotating_keeps_every_turn_between(
   a: Position,
   b: Position,
   turn: Turn,
-  way: Direction,
+  direction: Direction,
 ) {
   require a.circle == b.circle
-  claim a.rotated(turn).turn_to(b.rotated(turn), way) == a.turn_to(b, way)
+  claim a.rotated(turn).turn_to(b.rotated(turn), direction) == a.turn_to(b, direction)
 }
 
 pub proof fn a_set_rotates_with_its_positions(set: ArcSet, position: Position, turn: Turn) {
@@ -34,41 +34,39 @@ spec fn unrotated(position: Position, turn: Turn) -> Position {
   position.circle.at((position.tick - Int(turn)).floor_mod(position.circle.period))
 }
 
-pub proof fn the_nearest_inside_rotates(set: ArcSet, start: Position, way: Direction, turn: Turn) {
+// This is the law for `nearest_inside` if `is_inside`, and otherwise for `nearest_outside`.
+pub proof fn the_nearest_position_rotates(
+  set: ArcSet,
+  start: Position,
+  direction: Direction,
+  is_inside: Bool,
+  turn: Turn,
+) {
   require set.circle == start.circle
 
-  spec before = set.nearest_inside(start, way)
-  spec after = set.rotated(turn).nearest_inside(start.rotated(turn), way)
+  spec before = if is_inside {
+    set.nearest_inside(start, direction)
+  } else {
+    set.nearest_outside(start, direction)
+  }
+
+  spec after = if is_inside {
+    set.rotated(turn).nearest_inside(start.rotated(turn), direction)
+  } else {
+    set.rotated(turn).nearest_outside(start.rotated(turn), direction)
+  }
+
   claim after == before.map(found => found.rotated(turn))
 
   if before is some(found) {
     a_set_rotates_with_its_positions(set, found, turn)
-    rotating_keeps_every_turn_between(start, found, turn, way)
+    rotating_keeps_every_turn_between(start, found, turn, direction)
   }
 
   if after is some(found) {
     was = unrotated(found, turn)
     a_set_rotates_with_its_positions(set, was, turn)
-    rotating_keeps_every_turn_between(start, was, turn, way)
-  }
-}
-
-pub proof fn the_nearest_outside_rotates(set: ArcSet, start: Position, way: Direction, turn: Turn) {
-  require set.circle == start.circle
-
-  spec before = set.nearest_outside(start, way)
-  spec after = set.rotated(turn).nearest_outside(start.rotated(turn), way)
-  claim after == before.map(found => found.rotated(turn))
-
-  if before is some(found) {
-    a_set_rotates_with_its_positions(set, found, turn)
-    rotating_keeps_every_turn_between(start, found, turn, way)
-  }
-
-  if after is some(found) {
-    was = unrotated(found, turn)
-    a_set_rotates_with_its_positions(set, was, turn)
-    rotating_keeps_every_turn_between(start, was, turn, way)
+    rotating_keeps_every_turn_between(start, was, turn, direction)
   }
 }
 
@@ -109,25 +107,25 @@ proof fn a_set_rotates_with_its_slots(set: ArcSet, arc: Arc, length: Int, turn: 
 pub proof fn the_nearest_slot_rotates(
   set: ArcSet,
   start: Position,
-  way: Direction,
+  direction: Direction,
   length: Int,
   turn: Turn,
 ) {
   require set.circle == start.circle, length >= 1
 
-  spec before = set.nearest_slot(start, way, length)
-  spec after = set.rotated(turn).nearest_slot(start.rotated(turn), way, length)
+  spec before = set.nearest_slot(start, direction, length)
+  spec after = set.rotated(turn).nearest_slot(start.rotated(turn), direction, length)
   claim after == before.map(slot => slot.first.rotated(turn).through(slot.last.rotated(turn)))
 
   if before is some(slot) {
     a_set_rotates_with_its_slots(set, slot, length, turn)
-    rotating_keeps_every_turn_between(start, slot.first, turn, way)
+    rotating_keeps_every_turn_between(start, slot.first, turn, direction)
   }
 
   if after is some(slot) {
     was = unrotated(slot.first, turn).through(unrotated(slot.last, turn))
     a_set_rotates_with_its_slots(set, was, length, turn)
-    rotating_keeps_every_turn_between(start, was.first, turn, way)
+    rotating_keeps_every_turn_between(start, was.first, turn, direction)
   }
 }
 
