@@ -3,7 +3,7 @@ import arcs { Arc, ArcSet, Circle, Position, Turn }
 
 const compass = Circle(360)
 const color_wheel = Circle(360)
-const day = Circle(24 * 60)
+pub const day = Circle(24 * 60)
 
 fn main() {
   steer()
@@ -69,15 +69,8 @@ fn plan_work(name: Str, open: ArcSet) {
   }
 }
 
-fn hours(start: Int, end: Int) -> ArcSet {
-  // A shift that ends after it starts holds just the times of day that it passes.
-  claim result.circle == day
-  claim if start < end {
-    every minute in 0..day.period {
-      result.holds(minute) == ((minute - start * 60).floor_mod(day.period) < (end - start) * 60)
-    }
-  }
-
+// Returns the times of day that a shift passes, from one hour until another.
+pub fn hours(start: Int, end: Int) -> ArcSet {
   // Positions forget whole days, so the length is tested first, in a type that can't overflow.
   if i128(end) - start >= 24 { return ArcSet.full(day) }
   shift = on_the_hour(start).until(on_the_hour(end)) else panic("a shift has different ends")
@@ -94,12 +87,4 @@ fn describe(times: ArcSet) -> Text {
 
 fn clock(time: Position) -> Text {
   "{(time.tick / 60).zero_pad(2)}:{(time.tick % 60).zero_pad(2)}"
-}
-
-// Nothing calls this. It's here to prove that no shift is refused for being long.
-pub fn any_shift_that_ends_after_it_starts(start: Int, end: Int) {
-  require start < end
-  claim never panics
-
-  _ = hours(start, end)
 }

@@ -1,7 +1,7 @@
 // Proves README.md's way to make an arc from limits. The claims are kept out of limits.stet, so
 // that it stays short enough to copy.
 import arcs { Circle }
-import ./limits
+import ../limits
 
 pub proof fn the_arc_holds_just_the_numbers_between(circle: Circle, low: Int, high: Int) {
   require low <= high
