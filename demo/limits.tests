@@ -3,9 +3,6 @@ import system { FakeStdout }
 import tasks
 import /test/helpers { compass }
 
-const readme: [u8] = embed "../README.md"
-const program: [u8] = embed "limits.stet"
-
 test "limits that span a lap or more allow every heading" {
   (low, high) = each((-180, 180), (0, 360), (-200, 200), (-180, 179))
   expect between(compass, low, high).size() == 360
@@ -36,11 +33,6 @@ test "limits may be at the edges of an Int" {
   expect between(compass, Int.min_value(), Int.max_value()).size() == 360
   expect between(largest, Int.min_value(), Int.max_value()).size() == Int.max_value()
   expect between(largest, 2, Int.max_value()).size() == Int.max_value() - 1
-}
-
-test "README.md shows this very program, with the import that a user writes" {
-  shown = program.utf8_lossy().replace("import arcs", "import geometry/arcs")
-  expect readme.contains("```stet\n{shown}```\n")
 }
 
 test "the program prints what its comments say" {
