@@ -27,5 +27,8 @@ pub fn span_or_gap_at(spans: [Span], tick: Int, period: Int) -> Span {
   }
 }
 
-// Returns how many spans start at or before a tick. Only the last of those can hold it.
-fn started_by(spans: [Span], tick: Int) -> Int { spans.partition_point(span => span.start <= tick) }
+// Returns how many spans start at or before a tick. Only the last of those can hold it. It's inline
+// because a call would be a large share of a lookup in a small set.
+inline fn started_by(spans: [Span], tick: Int) -> Int {
+  spans.partition_point(span => span.start <= tick)
+}
